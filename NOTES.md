@@ -1,0 +1,15 @@
+# Notes
+
+## Open questions about the spec
+- **Does a rule's context count toward its length?** Taken as no. The longest rule is the one that reads the most letters, so a rule for "c before e" has to come before the rule for a plain "c".
+- **Does the limit count readings, or different keys?** Taken as readings, which is the spec's word. So a word can be reported as truncated although the readings that were left out would only have repeated its keys.
+- **Which Soundex?** Taken as American Soundex, as the US National Archives give it, in which Ashcraft is A261. Some databases let H and W separate consonants, and give A226.
+- **What of a letter that no rule reads?** The spec is silent. It stands for itself, so that a gap in a table can't make different words match. A scheme can ask to skip such letters, and Soundex does.
+
+## Rules that must always hold
+1. Two words match exactly when they share a key, whichever of them is the query.
+2. A search finds every stored item whose word matches, once each, and nothing else.
+3. At each place in a word, the longest rule that applies wins, and the earlier one wins a tie.
+4. I get the key of every reading of my word, or else I'm told that there were more readings than the limit allows.
+5. A trace shows the rules that really made the key.
+6. The built-in Soundex gives the standard codes.
