@@ -1,0 +1,48 @@
+// Turns what someone typed into the letters that rules are matched against.
+
+import text_search
+import unicode
+
+// Returns a word's letters and digits in lower case. Spaces and punctuation make no sound, so they
+// are dropped, and "O'Brien" is read as "obrien".
+pub fn letters_of(word: Str, keep_accents: Bool) -> List<Char> {
+  if word.is_ascii() { return ascii_letters(word) }
+
+  // Symbols are dropped first, or normalizing would spell ™ as two letters. Normalizing and folding
+  // can each leave work for the other, and can bring in punctuation, as with ŀ.
+  normal = unicode.nfkc(unicode.fold_full(unicode.nfkc(only_letters(word))))
+  only_letters(if keep_accents { normal } else { text_search.fold(normal) }).char_list()
+}
+
+fn ascii_letters(word: [u8]) -> List<Char> {
+  var letters = List<Char>()
+  letters.reserve(word.size)
+  for byte in word {
+    if byte.is_letter() or byte.is_digit() { letters.push(Char(byte.lower_ascii())) }
+  }
+
+  letters
+}
+
+fn only_letters(text: Str) -> Text {
+  var kept = ""
+  for char in text.chars {
+    if is_part_of_word(char) { kept.push_char(char) }
+  }
+
+  kept
+}
+
+// Marks count, because many scripts write their vowels with them.
+fn is_part_of_word(char: Char) -> Bool {
+  if unicode.is_default_ignorable(char) { return false }
+  unicode.is_letter(char)
+    or unicode.is_digit(char)
+    or unicode.category(char) is :nonspacing_mark | :spacing_mark
+}
+
+pub fn text_of(letters: [Char]) -> Text {
+  var text = ""
+  for letter in letters { text.push_char(letter) }
+  text
+}

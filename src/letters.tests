@@ -1,0 +1,32 @@
+fn plain(word: Str) -> Text { text_of(letters_of(word, false)) }
+fn accented(word: Str) -> Text { text_of(letters_of(word, true)) }
+
+test "case, spaces and punctuation are dropped, and digits stay" {
+  expect plain("O'Brien-Smith 3rd") == "obriensmith3rd"
+  expect plain("O’Brien™") == "obrien"
+  expect accented("D´Arcy") == "darcy"
+  expect plain(each("", " ", "?!", "🙂", "❤\u{fe0f}")) == ""
+}
+
+test "accents are dropped unless they are asked for" {
+  expect plain("Émile Bjørn Łukasz") == "emilebjornlukasz"
+  expect accented("Émile Bjørn Łukasz") == "émilebjørnłukasz"
+}
+
+test "it doesn't matter how a letter was typed" {
+  expect accented("E\u{301}") == "é"
+  expect accented("Straße") == "strasse"
+  expect accented("ﬁnn Ｓｍｉｔｈ 𝐒") == "finnsmiths"
+  expect accented("so\u{ad}ft") == "soft"
+}
+
+test "other scripts keep their letters and vowel signs" {
+  expect plain("Иван") == "иван"
+  expect plain("हिन्दी") == "हिन्दी"
+}
+
+test "the shortcut for ASCII agrees with the general path" {
+  word = "a{Char(u8(each(0..128)))}Z"
+  keep_accents = each(false, true)
+  expect letters_of(word, keep_accents) == letters_of("{word}—", keep_accents)
+}
