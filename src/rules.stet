@@ -1,0 +1,148 @@
+// Rules as a caller writes them, and the checked form in which they are matched against a word.
+
+import unicode
+import ./letters { letters_of, text_of }
+
+// Says how some letters sound when they have certain neighbors.
+pub data Rule {
+  letters: Text,
+  // The ways to say the letters. Each character of a reading is one sound class.
+  readings: List<Text>,
+  // Both contexts are in the order of the word. They are looked at, but not used up.
+  preceded_by: List<Neighbor> = [],
+  followed_by: List<Neighbor> = [],
+}
+
+// What has to be at one place beside a rule's letters. `edge` is any place outside the word, which
+// also satisfies `none_of`.
+pub type Neighbor = edge | any_letter | one_of(Text) | none_of(Text)
+
+// A rule that could never work as it's written. `rule` is its position in the table, from 0.
+pub data InvalidRule { rule: Size, flaw: Flaw }
+
+pub type Flaw = no_letters | no_readings | empty_neighbor | never_in_a_word(Misspelling)
+
+// The rule says `written`, but in a word that text is turned into `read_as` before rules see it.
+pub data Misspelling { written: Text, read_as: Text }
+
+InvalidRule is Shown {
+  fn text(self) -> Text {
+    match @flaw {
+      :no_letters => "rule {@rule} has no letters"
+      :no_readings => "rule {@rule} has no readings (for silent letters, give it the reading \"\")"
+      :empty_neighbor => "rule {@rule} has a neighbor that lists no letters"
+      :never_in_a_word(text) =>
+        "rule {@rule} has \"{text.written}\", which in a word is read as \"{text.read_as}\""
+    }
+  }
+}
+
+// A rule whose letters are spelled as a word's are.
+pub data Pattern {
+  letters: List<Char>,
+  readings: List<Text>,
+  preceded_by: List<Condition>,
+  followed_by: List<Condition>,
+} where letters.size > 0 and readings.size > 0
+
+pub type Condition = edge | any_letter | one_of(List<Char>) | none_of(List<Char>)
+
+pub fn compile(rules: [Rule], keep_accents: Bool) -> List<Pattern> fails InvalidRule {
+  var patterns = List<Pattern>()
+  for position, rule in rules {
+    pattern = pattern_of(rule, keep_accents) catch flaw {
+      fail InvalidRule { rule: position, flaw }
+    }
+
+    patterns.push(pattern)
+  }
+
+  patterns
+}
+
+fn pattern_of(rule: Rule, keep_accents: Bool) -> Pattern fails Flaw {
+  letters = checked_letters(rule.letters, keep_accents)
+  if letters.is_empty() { fail :no_letters }
+  if rule.readings.is_empty() { fail :no_readings }
+  Pattern {
+    letters,
+    readings: rule.readings,
+    preceded_by: rule.preceded_by.map(neighbor => condition_of(neighbor, keep_accents)),
+    followed_by: rule.followed_by.map(neighbor => condition_of(neighbor, keep_accents)),
+  }
+}
+
+fn condition_of(neighbor: Neighbor, keep_accents: Bool) -> Condition fails Flaw {
+  match neighbor {
+    :edge => :edge
+    :any_letter => :any_letter
+    :one_of("") | :none_of("") => fail :empty_neighbor
+    :one_of(text) => :one_of(checked_letters(text, keep_accents))
+    :none_of(text) => :none_of(checked_letters(text, keep_accents))
+  }
+}
+
+// Only case is forgiven. If a rule for "ç" were turned into one for "c", as a word is, it would
+// take over every plain c.
+fn checked_letters(written: Str, keep_accents: Bool) -> List<Char> fails Flaw {
+  letters = letters_of(written, keep_accents)
+  read_as = text_of(letters)
+  if read_as != unicode.nfc(unicode.fold_simple(written)) {
+    fail :never_in_a_word(Misspelling { written, read_as })
+  }
+
+  letters
+}
+
+// Returns true if the rule's letters start at `at`, and have the neighbors that it asks for.
+pub fn Pattern.applies(self, word: [Char], at: Size) -> Bool {
+  claim result == applies_at(self, word, at)
+
+  end = at + @letters.size
+  end <= word.size
+    and word[at..end] == @letters
+    and context_holds(@preceded_by, word, at - @preceded_by.size)
+    and context_holds(@followed_by, word, end)
+}
+
+fn context_holds(context: [Condition], word: [Char], start: Int) -> Bool {
+  claim result == every i in 0..context.size { holds_at(context[i], word, start + i) }
+
+  for i, condition in context {
+    letter = word.get(start + i) else {
+      if condition is :edge | :none_of(_) { continue }
+      return false
+    }
+
+    holds = match condition {
+      :edge => false
+      :any_letter => true
+      :one_of(letters) => letters.has(letter)
+      :none_of(letters) => not letters.has(letter)
+    }
+
+    if not holds { return false }
+  }
+
+  true
+}
+
+pub spec fn applies_at(rule: Pattern, word: [Char], at: Int) -> Bool {
+  end = at + rule.letters.size
+  start = at - rule.preceded_by.size
+  0 <= at
+    and end <= word.size
+    and word[at..end] == rule.letters
+    and (every i in 0..rule.preceded_by.size { holds_at(rule.preceded_by[i], word, start + i) })
+    and (every i in 0..rule.followed_by.size { holds_at(rule.followed_by[i], word, end + i) })
+}
+
+spec fn holds_at(condition: Condition, word: [Char], at: Int) -> Bool {
+  is_inside = 0 <= at < word.size
+  match condition {
+    :edge => not is_inside
+    :any_letter => is_inside
+    :one_of(letters) => is_inside and letters.has(word[at])
+    :none_of(letters) => not (is_inside and letters.has(word[at]))
+  }
+}

@@ -1,0 +1,55 @@
+// Lists every position in the word at which the rule applies.
+fn places(rule: Rule, word: Str) -> List<Int> {
+  patterns = compile([rule], true)
+  letters = word.char_list()
+  List.filled_by(letters.size, at => at).filter(at => patterns[0].applies(letters, at))
+}
+
+fn rule(letters: Str, preceded_by: [Neighbor] = [], followed_by: [Neighbor] = []) -> Rule {
+  Rule { letters, readings: ["X"], preceded_by, followed_by }
+}
+
+fn refusal(bad: Rule, keep_accents: Bool = false) -> Text {
+  _ = compile([rule("a"), bad], keep_accents) catch problem { return "{problem}" }
+  "accepted"
+}
+
+test "a rule applies where all of its letters are" {
+  expect places(rule("ch"), "chicha c") == [0, 3]
+  expect places(rule("CH"), "ach") == [1]
+  expect places(rule("C\u{327}"), "cç") == [1]
+}
+
+test "a rule can ask for an edge of the word, or for any letter" {
+  expect places(rule("a", preceded_by: [:edge]), "aaa") == [0]
+  expect places(rule("a", followed_by: [:edge]), "aaa") == [2]
+  expect places(rule("a", [:any_letter], [:any_letter]), "aaa") == [1]
+}
+
+test "one_of needs a letter, and none_of is also satisfied by an edge" {
+  expect places(rule("c", followed_by: [:one_of("EI")]), "cecacic") == [0, 4]
+  expect places(rule("c", followed_by: [:none_of("ei")]), "cecacic") == [2, 6]
+  expect places(rule("c", preceded_by: [:none_of("s")]), "cscac") == [0, 4]
+}
+
+test "a context of several places is in the order of the word" {
+  expect places(rule("x", preceded_by: [:one_of("a"), :one_of("b")]), "baxabx") == [5]
+  expect places(rule("x", preceded_by: [:edge, :one_of("a")]), "axax") == [1]
+  expect places(rule("x", followed_by: [:one_of("e"), :edge]), "xexe") == [2]
+}
+
+test "a rule that could never work is refused, with its position" {
+  expect refusal(rule("")) == "rule 1 has no letters"
+  expect refusal(Rule { letters: "a", readings: [] }).starts_with("rule 1 has no readings")
+  empty = "rule 1 has a neighbor that lists no letters"
+  expect refusal(rule("a", preceded_by: [:one_of("")])) == empty
+  expect refusal(rule("a", followed_by: [:none_of("")])) == empty
+}
+
+test "a rule can't name text that words never hold" {
+  expect refusal(rule("o'")) == `rule 1 has "o'", which in a word is read as "o"`
+  expect refusal(rule("ç")) == `rule 1 has "ç", which in a word is read as "c"`
+  expect refusal(rule("ç"), keep_accents: true) == "accepted"
+  expect refusal(rule("a", [:one_of("ßz")]), keep_accents: true)
+    == `rule 1 has "ßz", which in a word is read as "ssz"`
+}
