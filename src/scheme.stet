@@ -1,0 +1,125 @@
+// Turns words into keys.
+
+import unicode
+import ./key_writer { KeyWriter }
+import ./letters { letters_of, text_of }
+import ./options { Options, Positive }
+import ./readings {
+  choices_of, count_readings, every_reading_has_a_number, number_of, is_reading, reading_count,
+}
+import ./rule_table { RuleTable, Segment, is_split }
+import ./rules { InvalidRule, Rule, compile }
+
+// A table of rules that has been checked, and the options that it's used with.
+pub type Scheme { pub readonly rules: List<Rule>, pub readonly options: Options, table: RuleTable }
+
+pub data Encoding {
+  // No key is repeated, and the first comes from each rule's first reading.
+  keys: List<Text>,
+  // The word has more readings than `max_readings`, so it may have keys that aren't listed.
+  is_truncated: Bool,
+}
+
+// A word, and the rule that reads each part of it.
+type SplitWord { letters: List<Char>, segments: List<Segment> }
+
+pub fn Scheme.new(take rules: List<Rule>, options: Options = Options {}) -> Scheme
+    fails InvalidRule {
+  table = RuleTable.new(compile(rules, options.keep_accents))
+  Scheme { rules, options, table }
+}
+
+// Returns a word's keys. A word with no letters has none, and nor does one whose letters are all
+// skipped.
+pub fn Scheme.encode(self, word: Str) -> Encoding {
+  spec whole = @split(word)
+  spec ways = @counts(whole)
+
+  claim result.is_truncated == (reading_count(ways) > @options.max_readings)
+  claim result.keys.size <= @options.max_readings
+  claim result.keys.is_empty() == @is_unread(whole)
+  claim every key in result.keys { @is_among(key, whole, ways, reading_count(ways)) }
+
+  // Unless the result says otherwise, no reading's key is missing.
+  claim every choices: List<Int> {
+    if is_reading(ways, choices) and not result.is_truncated and not @is_unread(whole) {
+      result.keys.has(@key(whole, choices))
+    }
+  }
+
+  split = @split(word)
+  if @is_unread(split) { return Encoding { keys: [], is_truncated: false } }
+
+  counts = @counts(split)
+  total = count_readings(counts, @options.max_readings)
+  keys = @keys(split, counts, total else @options.max_readings)
+  prove every choices: List<Int> {
+    if is_reading(counts, choices) and total is not none { keys.has(@key(split, choices)) }
+  } by {
+    every_reading_has_a_number(counts, choices)
+    prove keys.has(@key(split, choices_of(counts, number_of(counts, choices))))
+  }
+
+  Encoding { keys, is_truncated: total is none }
+}
+
+// Returns the keys of the first `total` readings.
+fn Scheme.keys(self, word: SplitWord, counts: [Positive], total: Positive) -> List<Text> {
+  claim 1 <= result.size <= total
+  claim every number in 0..total { result.has(@key(word, choices_of(counts, number))) }
+  claim every key in result { @is_among(key, word, counts, total) }
+
+  if total == 1 { return [@key(word, choices_of(counts, 0))] }
+
+  var keys = Set<Text>()
+  for number in 0..total {
+    invariant keys.size <= number
+    invariant every done in 0..number { keys.has(@key(word, choices_of(counts, done))) }
+    invariant every key in keys { @is_among(key, word, counts, total) }
+
+    keys.put(@key(word, choices_of(counts, number)))
+  }
+
+  keys.into_list()
+}
+
+// One of the word's first `total` readings has this key.
+spec fn Scheme.is_among(self, key: Str, word: SplitWord, counts: [Positive], total: Int) -> Bool {
+  any number: Int {
+    0 <= number < total and key == @key(word, choices_of(counts, number))
+  }
+}
+
+fn Scheme.split(self, word: Str) -> SplitWord {
+  claim is_split(@table.patterns, result.letters, result.segments)
+
+  letters = letters_of(word, @options.keep_accents)
+  segments = @table.split(letters)
+  SplitWord { letters, segments }
+}
+
+// If such words shared an empty key, Soundex would match "Иван" with "123" and with "".
+fn Scheme.is_unread(self, word: SplitWord) -> Bool {
+  word.segments.all(segment => segment.rule is none and @options.unknown_letters == :skip)
+}
+
+// Returns the number of ways to say each segment.
+fn Scheme.counts(self, word: SplitWord) -> List<Positive> {
+  word.segments.map(segment => {
+    Positive(if segment.rule is some(rule) { @table.patterns[rule].readings.size } else { 1 })
+  })
+}
+
+fn Scheme.key(self, word: SplitWord, choices: [Int]) -> Text {
+  var writer = KeyWriter.new(@options)
+  for i, segment in word.segments {
+    letter = word.letters[segment.start]
+    if segment.rule is some(rule) {
+      writer.add(letter, @table.patterns[rule].readings[choices[i]])
+    } else if @options.unknown_letters == :keep {
+      writer.add(letter, text_of([unicode.upper_char(letter)]))
+    }
+  }
+
+  writer.finish()
+}
