@@ -5,6 +5,7 @@ pub module
 import ./src/options
 import ./src/rules
 import ./src/scheme
+import ./src/soundex as american_soundex
 
 pub type Rule = rules.Rule
 pub type Neighbor = rules.Neighbor
@@ -19,3 +20,6 @@ pub type KeyLength = options.KeyLength
 
 pub type Scheme = scheme.Scheme
 pub type Encoding = scheme.Encoding
+
+// Returns American Soundex, in which "Robert" and "Rupert" both have the key R163.
+pub fn soundex() -> Scheme { american_soundex.build() }

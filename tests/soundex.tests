@@ -1,0 +1,65 @@
+import soundalike { Encoding, Rule, Scheme, soundex }
+
+fn code(word: Str) -> Text { soundex().encode(word).keys.join(" ") }
+
+test "the National Archives' examples" {
+  expect code("Washington") == "W252" and code("Lee") == "L000"
+  expect code("Gutierrez") == "G362" and code("Pfister") == "P236"
+  expect code("Jackson") == "J250" and code("Tymczak") == "T522"
+  expect code("Ashcraft") == "A261" and code("VanDeusen") == "V532"
+}
+
+test "Knuth's examples" {
+  expect code(each("Euler", "Ellery")) == "E460" and code("Lloyd") == "L300"
+  expect code("Gauss") == "G200" and code("Ghosh") == "G200" and code("Ladd") == "L300"
+  expect code("Hilbert") == "H416" and code("Heilbronn") == "H416"
+  expect code("Knuth") == "K530" and code("Kant") == "K530"
+  expect code("Lukasiewicz") == "L222" and code("Lissajous") == "L222"
+}
+
+test "accents, punctuation, digits and other scripts don't change a code" {
+  expect code("Émile") == "E540" and code("Łukasiewicz") == "L222"
+  expect code(" o'Brien") == "O165" and code("van Deusen") == "V532"
+  expect code("3M") == "M000" and code("Bob-Иb") == "B100"
+}
+
+test "a word with no Latin letters has no code" {
+  expect soundex().encode(each("", "42", "Иван")).keys == []
+}
+
+test "Soundex can be the start of a caller's own table" {
+  base = soundex()
+  silent_gh = Rule { letters: "gh", preceded_by: [:any_letter], readings: ["2", ""] }
+  expect Scheme.new(base.rules + [silent_gh], base.options).encode("Wright").keys
+    == ["W623", "W630"]
+}
+
+// The textbook algorithm, for a word in capitals.
+fn textbook(word: [u8]) -> Text {
+  digits = "01230120022455012623010202"
+  var key = "{Char(word[0])}", last = digits[word[0] - 'A']
+  for letter in word[1..] {
+    if letter is 'H' | 'W' { continue }
+    digit = digits[letter - 'A']
+    if digit != '0' and digit != last { key.push_char(Char(digit)) }
+    last = digit
+  }
+
+  "{key}000".first_bytes(4)
+}
+
+type Capital = u8 where 'A' <= it <= 'Z'
+
+test "any word has the textbook's code" (first: Capital, rest: List<Capital>) {
+  word = [u8(first)] + rest.map(letter => u8(letter))
+  expect soundex().encode(word.utf8_lossy())
+    == Encoding { keys: [textbook(word)], is_truncated: false }
+}
+
+test "every word of three letters has the textbook's code" {
+  scheme = soundex()
+  for n in 0..26 * 26 * 26 {
+    word = [u8(n % 26 + 'A'), u8(n / 26 % 26 + 'A'), u8(n / 676 + 'A')]
+    expect scheme.encode(word.utf8_lossy()).keys == [textbook(word)]
+  }
+}
