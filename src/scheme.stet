@@ -20,6 +20,14 @@ pub data Encoding {
   is_truncated: Bool,
 }
 
+pub data Comparison {
+  is_match: Bool,
+  // These are in the order of the first word's keys.
+  shared_keys: List<Text>,
+  // Either word has more readings than `max_readings`, so a shared key may have been missed.
+  is_truncated: Bool,
+}
+
 // A word, and the rule that reads each part of it.
 type SplitWord { letters: List<Char>, segments: List<Segment> }
 
@@ -61,6 +69,33 @@ pub fn Scheme.encode(self, word: Str) -> Encoding {
   }
 
   Encoding { keys, is_truncated: total is none }
+}
+
+// Says whether two words sound alike, which is when they share a key.
+pub fn Scheme.compare(self, first: Str, second: Str) -> Comparison {
+  spec a = @encode(first)
+  spec b = @encode(second)
+
+  claim result.is_match == share_a_key(a.keys, b.keys)
+  claim every key: Text {
+    result.shared_keys.has(key) == (a.keys.has(key) and b.keys.has(key))
+  }
+
+  claim result.is_truncated == (a.is_truncated or b.is_truncated)
+
+  left = @encode(first)
+  right = @encode(second)
+  right_keys = Set.of(right.keys)
+  shared_keys = left.keys.filter(key => right_keys.has(key))
+  Comparison {
+    is_match: not shared_keys.is_empty(),
+    shared_keys,
+    is_truncated: left.is_truncated or right.is_truncated,
+  }
+}
+
+pub spec fn share_a_key(first: [Text], second: [Text]) -> Bool {
+  any key in first { second.has(key) }
 }
 
 // Returns the keys of the first `total` readings.
