@@ -21,6 +21,8 @@ pub type KeyLength = options.KeyLength
 pub type Scheme = scheme.Scheme
 pub type Encoding = scheme.Encoding
 pub type Comparison = scheme.Comparison
+pub type Step = scheme.Step
+pub type FiredRule = scheme.FiredRule
 
 // Returns American Soundex, in which "Robert" and "Rupert" both have the key R163.
 pub fn soundex() -> Scheme { american_soundex.build() }

@@ -1,5 +1,7 @@
 // Turns words into keys.
 
+part trace
+
 import unicode
 import ./key_writer { KeyWriter }
 import ./letters { letters_of, text_of }
@@ -147,14 +149,15 @@ fn Scheme.counts(self, word: SplitWord) -> List<Positive> {
 
 fn Scheme.key(self, word: SplitWord, choices: [Int]) -> Text {
   var writer = KeyWriter.new(@options)
-  for i, segment in word.segments {
-    letter = word.letters[segment.start]
-    if segment.rule is some(rule) {
-      writer.add(letter, @table.patterns[rule].readings[choices[i]])
-    } else if @options.unknown_letters == :keep {
-      writer.add(letter, text_of([unicode.upper_char(letter)]))
-    }
-  }
-
+  for i, segment in word.segments { @write(edit writer, word, segment, choices[i]) }
   writer.finish()
+}
+
+fn Scheme.write(self, edit writer: KeyWriter, word: SplitWord, segment: Segment, choice: Int) {
+  letter = word.letters[segment.start]
+  if segment.rule is some(rule) {
+    writer.add(letter, @table.patterns[rule].readings[choice])
+  } else if @options.unknown_letters == :keep {
+    writer.add(letter, text_of([unicode.upper_char(letter)]))
+  }
 }
