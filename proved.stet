@@ -1,5 +1,6 @@
 // Laws about more than one call. The package's users can't import this file.
 
+import ./src/index { Index }
 import ./src/scheme { Scheme }
 
 pub fn matching_works_in_both_directions(scheme: Scheme, first: Str, second: Str) -> Bool {
@@ -13,4 +14,20 @@ pub fn a_word_with_a_key_matches_itself(scheme: Scheme, word: Str) -> Bool {
 
   keys = scheme.encode(word).keys
   scheme.compare(word, word).is_match == (keys.size > 0)
+}
+
+// This ties the index to `compare`, and has the index's claims proved for a concrete item.
+pub fn a_search_agrees_with_compare(stored: Index<Int>, query: Str, position: Size) -> Bool {
+  require position < stored.entries.size
+
+  claim result
+
+  is_found = stored.search(query).matches.any(found => found.position == position)
+  is_found == stored.scheme.compare(query, stored.entries[position].word).is_match
+}
+
+pub fn an_added_item_is_found_by_its_word(edit stored: Index<Int>, word: Str, item: Int) -> Bool {
+  claim result
+
+  stored.add(word, item) == :no_keys or stored.search(word).matches.any(found => found.item == item)
 }

@@ -2,6 +2,7 @@
 
 pub module
 
+import ./src/index
 import ./src/options
 import ./src/rules
 import ./src/scheme
@@ -23,6 +24,12 @@ pub type Encoding = scheme.Encoding
 pub type Comparison = scheme.Comparison
 pub type Step = scheme.Step
 pub type FiredRule = scheme.FiredRule
+
+pub type Index<Item: Owned> = index.Index<Item>
+pub type Entry<Item: Owned> = index.Entry<Item>
+pub type Coverage = index.Coverage
+pub type Results<Item: Owned> = index.Results<Item>
+pub type Match<Item: Owned> = index.Match<Item>
 
 // Returns American Soundex, in which "Robert" and "Rupert" both have the key R163.
 pub fn soundex() -> Scheme { american_soundex.build() }

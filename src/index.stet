@@ -1,0 +1,183 @@
+// Keeps a caller's items under the keys of their words, and finds those that sound like a query.
+
+import ./scheme { Encoding, Scheme, Step, share_a_key }
+
+pub type Index<Item: Owned> {
+  pub readonly scheme: Scheme,
+  // These are in the order that they were added.
+  pub readonly entries: List<Entry<Item>>,
+  positions_by_key: PositionsByKey,
+  truncated_count: Size,
+}
+  claim every entry in @entries { entry.encoding == @scheme.encode(entry.word) }
+  claim @truncated_count == @entries.count(entry => entry.encoding.is_truncated)
+  claim is_filed(@entries, @positions_by_key)
+
+type PositionsByKey = Map<Text, List<Size>>
+
+pub data Entry<Item: Owned> { word: Text, item: Item, encoding: Encoding }
+
+// How well a word that was just added can be found. It's stored in any case.
+pub type Coverage = complete | truncated | no_keys
+
+pub data Results<Item: Owned> {
+  // Each entry comes once, in the order that they were added.
+  matches: List<Match<Item>>,
+  query: Encoding,
+  // The number of words in the whole index that have more readings than the limit.
+  truncated_entries: Size,
+}
+
+pub type Match<Item: Owned> {
+  // The place in the index's `entries`.
+  pub readonly position: Size,
+  pub readonly word: Str,
+  pub readonly item: read Item,
+  // The first of the stored word's keys that the query also has.
+  pub readonly key: Str,
+  query: Str,
+  scheme: read Scheme,
+}
+
+pub fn Index.new(take scheme: Scheme) -> Index<Item> {
+  claim result.entries.is_empty()
+
+  Index { scheme, entries: [], positions_by_key: Map(), truncated_count: 0 }
+}
+
+// Stores an item under every key of a word. Several items may have the same word.
+pub fn Index.add(edit self, word: Str, take item: Item) -> Coverage {
+  spec added = Entry { word, item: old item, encoding: (old @scheme).encode(word) }
+
+  claim identical(@entries, old @entries + [added]) and identical(@scheme, old @scheme)
+  claim (result == :truncated) == added.encoding.is_truncated
+
+  encoding = @scheme.encode(word)
+  coverage = coverage_of(encoding)
+  @store(Entry { word, item, encoding })
+  coverage
+}
+
+fn coverage_of(encoding: Encoding) -> Coverage {
+  if encoding.is_truncated {
+    :truncated
+  } else if encoding.keys.is_empty() {
+    :no_keys
+  } else {
+    :complete
+  }
+}
+
+fn Index.store(edit self, take entry: Entry<Item>) {
+  proved require entry.encoding == @scheme.encode(entry.word)
+
+  claim identical(@entries, old @entries + [old entry]) and identical(@scheme, old @scheme)
+
+  file_under(edit @positions_by_key, entry.encoding.keys, @entries.size)
+  if entry.encoding.is_truncated { @truncated_count += 1 }
+  @entries.push(entry)
+}
+
+fn file_under(edit positions_by_key: PositionsByKey, keys: [Text], position: Size) {
+  claim every key: Text, other: Size {
+    lists(positions_by_key, key, other)
+      == (lists(old positions_by_key, key, other) or (other == position and keys.has(key)))
+  }
+
+  for done, new_key in keys {
+    invariant every key: Text, other: Size {
+      lists(positions_by_key, key, other)
+        == (lists(old positions_by_key, key, other)
+          or (other == position and keys[..done].has(key)))
+    }
+
+    positions_by_key.get_or_insert(new_key, []).push(position)
+  }
+}
+
+// Finds the entries whose words share a key with the query.
+pub fn Index.search(self, query: Str) -> Results<Item> {
+  claim result.query == @scheme.encode(query)
+  claim result.truncated_entries == @entries.count(entry => entry.encoding.is_truncated)
+
+  // Nothing is missed, and nothing is found twice.
+  claim every position, entry in @entries {
+    if share_a_key(result.query.keys, entry.encoding.keys) {
+      result.matches.any(found => found.position == position)
+    }
+  }
+
+  claim every i in 1..result.matches.size {
+    result.matches[i - 1].position < result.matches[i].position
+  }
+
+  claim every found in result.matches { @is_match(found, result.query.keys) }
+
+  encoding = @scheme.encode(query)
+  wanted = Set.of(encoding.keys)
+  matches = positions_under(@positions_by_key, encoding.keys).map(position => {
+    entry = @entries.get(position) else panic("only stored entries are filed")
+    key = entry.encoding.keys.first_where(key => wanted.has(key))
+      else panic("an entry is only filed under its own keys")
+
+    Match { position, word: entry.word, item: entry.item, key, query, scheme: @scheme }
+  })
+
+  Results { matches, query: encoding, truncated_entries: @truncated_count }
+}
+
+fn positions_under(positions_by_key: PositionsByKey, keys: [Text]) -> List<Size> {
+  claim every position: Size {
+    result.has(position) == keys.any(key => lists(positions_by_key, key, position))
+  }
+
+  claim every i in 1..result.size { result[i - 1] < result[i] }
+
+  var positions = List<Size>()
+  for done, key in keys {
+    invariant every position: Size {
+      positions.has(position) == keys[..done].any(each => lists(positions_by_key, each, position))
+    }
+
+    if positions_by_key.get(key) is some(more) { positions.extend(more) }
+  }
+
+  positions.sort()
+  positions.dedup()
+  positions
+}
+
+// Returns true if the limit on readings may have hidden a match.
+pub fn Results.is_truncated(self) -> Bool { @query.is_truncated or @truncated_entries > 0 }
+
+// Returns the rules that gave the stored word the shared key. A common key can have thousands of
+// matches, so a trace is only worked out when it's asked for.
+pub fn Match.trace(self) -> List<Step> { @trace_of(@word) }
+
+// Returns the rules that gave the query the shared key.
+pub fn Match.query_trace(self) -> List<Step> { @trace_of(@query) }
+
+fn Match.trace_of(self, word: Str) -> List<Step> {
+  @scheme.trace(word, @key) else panic("both words of a match have its key")
+}
+
+// Each entry is listed under all of its keys, and under no others.
+spec fn is_filed<Item: Owned>(entries: [Entry<Item>], positions_by_key: PositionsByKey) -> Bool {
+  every key: Text, position: Size {
+    lists(positions_by_key, key, position)
+      == (position < entries.size and entries[position].encoding.keys.has(key))
+  }
+}
+
+spec fn lists(positions_by_key: PositionsByKey, key: Text, position: Size) -> Bool {
+  positions_by_key.get(key) is some(positions) and positions.has(position)
+}
+
+// The match shows a stored entry, and a key that it shares with the query.
+spec fn Index.is_match(self, found: Match<Item>, query_keys: [Text]) -> Bool {
+  @entries.get(found.position) is some(entry)
+    and found.word == entry.word
+    and identical(found.item, entry.item)
+    and entry.encoding.keys.has(found.key)
+    and query_keys.has(found.key)
+}
