@@ -30,3 +30,14 @@ test "the shortcut for ASCII agrees with the general path" {
   keep_accents = each(false, true)
   expect letters_of(word, keep_accents) == letters_of("{word}—", keep_accents)
 }
+
+// Otherwise a rule that's spelled as its refusal suggests would be refused again.
+test "letters that have been read are read the same way again" {
+  set_time_limit(120s)
+  keep_accents = each(false, true)
+  for code in 0..0x2_0000 {
+    char = Char.of(u32(code)) else continue
+    once = letters_of("{char}", keep_accents)
+    expect letters_of(text_of(once), keep_accents) == once
+  }
+}

@@ -30,3 +30,13 @@ test "there is no trace for a key that the word doesn't have" {
   expect english(Options { max_readings: 1 }).trace("chin", "KN") is none
   expect soundex().trace("42", each("", "0000")) is none
 }
+
+test "any text is accepted, and each of its keys is what its trace wrote" (
+  word: Text,
+  keep_accents: Bool,
+) {
+  scheme = english(Options { keep_accents, merge_repeats: true })
+  for key in scheme.encode(word).keys {
+    expect (try scheme.trace(word, key)).map(step => step.written).join("") == key
+  }
+}
