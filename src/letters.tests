@@ -15,6 +15,7 @@ test "accents are dropped unless they are asked for" {
 
 test "it doesn't matter how a letter was typed" {
   expect accented("E\u{301}") == "é"
+  expect accented("İpek") == "ipek"
   expect accented("Straße") == "strasse"
   expect accented("ﬁnn Ｓｍｉｔｈ 𝐒") == "finnsmiths"
   expect accented("so\u{ad}ft") == "soft"
