@@ -13,3 +13,12 @@
 4. I get the key of every reading of my word, or else I'm told that there were more readings than the limit allows.
 5. A trace shows the rules that really made the key.
 6. The built-in Soundex gives the standard codes.
+
+## Other rules that a user would notice
+- A word with no letters, or whose letters are all skipped, has no keys, and matches nothing, not even itself. In Soundex that includes any word without a Latin letter.
+- A reading that makes no sound gives the empty key, so two silent words match.
+- Several words in one text are read as one, so "van Deusen" is "vandeusen", and `:edge` only means the ends of the whole text.
+- When there are too many readings, those that are kept vary the start of the word first. The same word always keeps the same ones.
+- If several readings give one key, the trace shows the first. If a match shares several keys, it shows the stored word's first.
+- Adding the same word or item twice stores it twice.
+- ß is always read as ss, and a ligature as its letters.
