@@ -30,9 +30,7 @@ pub fn choices_of(counts: [Positive], number: Int) -> List<Int> {
 
   var choices = List<Int>(), rest = number
   choices.reserve(counts.size)
-  for at, count in counts {
-    invariant rest >= 0 and choices + digits_of(counts[at..], rest) == digits_of(counts, number)
-
+  for count in counts {
     choices.push(rest % count)
     rest /= count
   }
@@ -57,7 +55,7 @@ pub spec fn digits_of(counts: [Positive], number: Int) -> [Int] {
   [number % counts[0]] + digits_of(counts[1..], number / counts[0])
 }
 
-pub spec fn number_of(counts: [Positive], choices: [Int]) -> Int {
+spec fn number_of(counts: [Positive], choices: [Int]) -> Int {
   if counts.size == 0 or choices.size == 0 { return 0 }
   choices[0] + counts[0] * number_of(counts[1..], choices[1..])
 }

@@ -54,6 +54,7 @@ fn RuleTable.winner(self, word: [Char], at: Size) -> Size? {
 
   claim is_winner(@patterns, word, at, result)
 
+  // This is why it's enough to look at the rules that start with the letter here.
   prove every pattern in @patterns {
     if applies_at(pattern, word, at) { pattern.letters[0] == word[at] }
   }

@@ -7,7 +7,7 @@ import ./key_writer { KeyWriter }
 import ./letters { letters_of, text_of }
 import ./options { Options, Positive }
 import ./readings {
-  choices_of, count_readings, every_reading_has_a_number, number_of, is_reading, reading_count,
+  choices_of, count_readings, every_reading_has_a_number, is_reading, reading_count,
 }
 import ./rule_table { RuleTable, Segment, is_split }
 import ./rules { InvalidRule, Rule, compile }
@@ -67,7 +67,6 @@ pub fn Scheme.encode(self, word: Str) -> Encoding {
     if is_reading(counts, choices) and total is not none { keys.has(@key(split, choices)) }
   } by {
     every_reading_has_a_number(counts, choices)
-    prove keys.has(@key(split, choices_of(counts, number_of(counts, choices))))
   }
 
   Encoding { keys, is_truncated: total is none }

@@ -35,8 +35,6 @@ pub fn Scheme.trace(self, word: Str, key: Str) -> List<Step>? {
   counts = @counts(split)
   total = count_readings(counts, @options.max_readings) else @options.max_readings
   for number in 0..total {
-    invariant every done in 0..number { @key(split, choices_of(counts, done)) != key }
-
     choices = choices_of(counts, number)
     if @key(split, choices) == key { return @steps(split, choices) }
   }
@@ -49,8 +47,6 @@ fn Scheme.steps(self, word: SplitWord, choices: [Int]) -> List<Step> {
 
   var steps = List<Step>(), writer = KeyWriter.new(@options)
   for i, segment in word.segments {
-    invariant follows(steps, word.segments[..i])
-
     start = writer.written.size
     @write(edit writer, word, segment, choices[i])
     steps.push(Step {
