@@ -48,8 +48,21 @@ pub data Pattern {
 pub type Condition = edge | any_letter | one_of(List<Char>) | none_of(List<Char>)
 
 pub fn compile(rules: [Rule], keep_accents: Bool) -> List<Pattern> fails InvalidRule {
+  claim succeeds == every rule in rules { is_valid(rule, keep_accents) }
+  claim if succeeds { are_patterns_of(result, rules, keep_accents) }
+
+  // A refusal names the first rule that can't work.
+  claim if fails problem {
+    problem.rule < rules.size
+      and not is_valid(rules[problem.rule], keep_accents)
+      and every i in 0..problem.rule { is_valid(rules[i], keep_accents) }
+  }
+
   var patterns = List<Pattern>()
   for position, rule in rules {
+    invariant every i in 0..position { is_valid(rules[i], keep_accents) }
+    invariant are_patterns_of(patterns, rules[..position], keep_accents)
+
     pattern = pattern_of(rule, keep_accents) catch flaw {
       fail InvalidRule { rule: position, flaw }
     }
@@ -61,6 +74,9 @@ pub fn compile(rules: [Rule], keep_accents: Bool) -> List<Pattern> fails Invalid
 }
 
 fn pattern_of(rule: Rule, keep_accents: Bool) -> Pattern fails Flaw {
+  claim succeeds == is_valid(rule, keep_accents)
+  claim if succeeds { is_pattern_of(result, rule, keep_accents) }
+
   letters = checked_letters(rule.letters, keep_accents)
   if letters.is_empty() { fail :no_letters }
   if rule.readings.is_empty() { fail :no_readings }
@@ -73,6 +89,9 @@ fn pattern_of(rule: Rule, keep_accents: Bool) -> Pattern fails Flaw {
 }
 
 fn condition_of(neighbor: Neighbor, keep_accents: Bool) -> Condition fails Flaw {
+  claim succeeds == is_valid_neighbor(neighbor, keep_accents)
+  claim if succeeds { is_condition_of(result, neighbor, keep_accents) }
+
   match neighbor {
     :edge => :edge
     :any_letter => :any_letter
@@ -85,6 +104,9 @@ fn condition_of(neighbor: Neighbor, keep_accents: Bool) -> Condition fails Flaw 
 // Only case is forgiven. If a rule for "ç" were turned into one for "c", as a word is, it would
 // take over every plain c.
 fn checked_letters(written: Str, keep_accents: Bool) -> List<Char> fails Flaw {
+  claim succeeds == is_read_as_written(written, keep_accents)
+  claim if succeeds { result == letters_of(written, keep_accents) }
+
   letters = letters_of(written, keep_accents)
   read_as = text_of(letters)
   if read_as != unicode.nfc(unicode.fold_simple(written)) {
@@ -144,5 +166,52 @@ spec fn holds_at(condition: Condition, word: [Char], at: Int) -> Bool {
     :any_letter => is_inside
     :one_of(letters) => is_inside and letters.has(word[at])
     :none_of(letters) => not (is_inside and letters.has(word[at]))
+  }
+}
+
+// The rule has none of the mistakes that a table is refused for.
+pub spec fn is_valid(rule: Rule, keep_accents: Bool) -> Bool {
+  is_read_as_written(rule.letters, keep_accents)
+    and letters_of(rule.letters, keep_accents).size > 0
+    and rule.readings.size > 0
+    and (every neighbor in rule.preceded_by { is_valid_neighbor(neighbor, keep_accents) })
+    and (every neighbor in rule.followed_by { is_valid_neighbor(neighbor, keep_accents) })
+}
+
+spec fn is_valid_neighbor(neighbor: Neighbor, keep_accents: Bool) -> Bool {
+  match neighbor {
+    :edge | :any_letter => true
+    :one_of(text) | :none_of(text) => text != "" and is_read_as_written(text, keep_accents)
+  }
+}
+
+spec fn is_read_as_written(text: Str, keep_accents: Bool) -> Bool {
+  text_of(letters_of(text, keep_accents)) == unicode.nfc(unicode.fold_simple(text))
+}
+
+// The patterns are the caller's rules, in the caller's order, with the same contexts and readings.
+pub spec fn are_patterns_of(patterns: [Pattern], rules: [Rule], keep_accents: Bool) -> Bool {
+  patterns.size == rules.size
+    and every i in 0..rules.size { is_pattern_of(patterns[i], rules[i], keep_accents) }
+}
+
+spec fn is_pattern_of(pattern: Pattern, rule: Rule, keep_accents: Bool) -> Bool {
+  pattern.letters == letters_of(rule.letters, keep_accents)
+    and pattern.readings == rule.readings
+    and is_context_of(pattern.preceded_by, rule.preceded_by, keep_accents)
+    and is_context_of(pattern.followed_by, rule.followed_by, keep_accents)
+}
+
+spec fn is_context_of(context: [Condition], neighbors: [Neighbor], keep_accents: Bool) -> Bool {
+  context.size == neighbors.size
+    and every i in 0..neighbors.size { is_condition_of(context[i], neighbors[i], keep_accents) }
+}
+
+spec fn is_condition_of(condition: Condition, neighbor: Neighbor, keep_accents: Bool) -> Bool {
+  match neighbor {
+    :edge => condition is :edge
+    :any_letter => condition is :any_letter
+    :one_of(text) => condition is :one_of(letters) and letters == letters_of(text, keep_accents)
+    :none_of(text) => condition is :none_of(letters) and letters == letters_of(text, keep_accents)
   }
 }

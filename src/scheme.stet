@@ -10,10 +10,12 @@ import ./readings {
   choices_of, count_readings, every_reading_has_a_number, is_reading, reading_count,
 }
 import ./rule_table { RuleTable, Segment, is_split }
-import ./rules { InvalidRule, Rule, compile }
+import ./rules { InvalidRule, Rule, are_patterns_of, compile, is_valid }
 
 // A table of rules that has been checked, and the options that it's used with.
 pub type Scheme { pub readonly rules: List<Rule>, pub readonly options: Options, table: RuleTable }
+  // So whatever is proved of the table's patterns is true of the caller's rules.
+  claim are_patterns_of(@table.patterns, @rules, @options.keep_accents)
 
 pub data Encoding {
   // No key is repeated, and the first comes from each rule's first reading.
@@ -35,6 +37,9 @@ type SplitWord { letters: List<Char>, segments: List<Segment> }
 
 pub fn Scheme.new(take rules: List<Rule>, options: Options = Options {}) -> Scheme
     fails InvalidRule {
+  claim succeeds == every rule in old rules { is_valid(rule, options.keep_accents) }
+  claim if succeeds { result.rules == old rules and result.options == options }
+
   table = RuleTable.new(compile(rules, options.keep_accents))
   Scheme { rules, options, table }
 }
@@ -127,6 +132,7 @@ spec fn Scheme.is_among(self, key: Str, word: SplitWord, counts: [Positive], tot
 }
 
 fn Scheme.split(self, word: Str) -> SplitWord {
+  claim result.letters == letters_of(word, @options.keep_accents)
   claim is_split(@table.patterns, result.letters, result.segments)
 
   letters = letters_of(word, @options.keep_accents)
