@@ -45,7 +45,12 @@ fn is_part_of_word(char: Char) -> Bool {
 }
 
 pub fn text_of(letters: [Char]) -> Text {
+  claim result.bytes == bytes_of(letters)
+  claim result.chars.remaining() == letters
+
   var text = ""
   for letter in letters { text.push_char(letter) }
   text
 }
+
+pub spec fn bytes_of(chars: [Char]) -> [u8] { chars.flat_map(char => "{char}".bytes) }

@@ -3,11 +3,12 @@
 part trace
 
 import unicode
+import ./key_spec { Part, key_of }
 import ./key_writer { KeyWriter }
 import ./letters { letters_of, text_of }
 import ./options { Options, Positive }
 import ./readings {
-  choices_of, count_readings, every_reading_has_a_number, is_reading, reading_count,
+  choices_of, count_readings, digits_of, every_reading_has_a_number, is_reading, reading_count,
 }
 import ./rule_table { RuleTable, Segment, is_split }
 import ./rules { InvalidRule, Rule, are_patterns_of, compile, is_valid }
@@ -53,7 +54,9 @@ pub fn Scheme.encode(self, word: Str) -> Encoding {
   claim result.is_truncated == (reading_count(ways) > @options.max_readings)
   claim result.keys.size <= @options.max_readings
   claim result.keys.is_empty() == @is_unread(whole)
-  claim every key in result.keys { @is_among(key, whole, ways, reading_count(ways)) }
+  claim every key in result.keys {
+    @is_among(key, whole, ways, min(reading_count(ways), @options.max_readings))
+  }
 
   // Unless the result says otherwise, no reading's key is missing.
   claim every choices: List<Int> {
@@ -127,7 +130,7 @@ fn Scheme.keys(self, word: SplitWord, counts: [Positive], total: Positive) -> Li
 // One of the word's first `total` readings has this key.
 spec fn Scheme.is_among(self, key: Str, word: SplitWord, counts: [Positive], total: Int) -> Bool {
   any number: Int {
-    0 <= number < total and key == @key(word, choices_of(counts, number))
+    0 <= number < total and key.bytes == @reading_key(word, digits_of(counts, number))
   }
 }
 
@@ -147,22 +150,67 @@ fn Scheme.is_unread(self, word: SplitWord) -> Bool {
 
 // Returns the number of ways to say each segment.
 fn Scheme.counts(self, word: SplitWord) -> List<Positive> {
+  claim result.size == word.segments.size
+  claim every i, segment in word.segments {
+    result[i] == if segment.rule is some(position) { @rules[position].readings.size } else { 1 }
+  }
+
   word.segments.map(segment => {
     Positive(if segment.rule is some(rule) { @table.patterns[rule].readings.size } else { 1 })
   })
 }
 
 fn Scheme.key(self, word: SplitWord, choices: [Int]) -> Text {
+  claim result.bytes == @reading_key(word, choices)
+
   var writer = KeyWriter.new(@options)
-  for i, segment in word.segments { @write(edit writer, word, segment, choices[i]) }
+  for i, segment in word.segments {
+    invariant writer.is_up_to_date() and writer.options == @options
+    invariant writer.parts == @parts(word, choices, i)
+
+    @write(edit writer, word, segment, choices[i])
+  }
+
   writer.finish()
 }
 
 fn Scheme.write(self, edit writer: KeyWriter, word: SplitWord, segment: Segment, choice: Int) {
+  proved require writer.is_up_to_date()
+
+  claim writer.is_up_to_date() and writer.options == old writer.options
+  claim writer.parts == old writer.parts + @part(word, segment, choice)
+  claim (old writer.written).bytes.is_prefix_of(writer.written.bytes)
+
   letter = word.letters[segment.start]
   if segment.rule is some(rule) {
     writer.add(letter, @table.patterns[rule].readings[choice])
   } else if @options.unknown_letters == :keep {
     writer.add(letter, text_of([unicode.upper_char(letter)]))
+  }
+}
+
+// Returns the key that the caller's rules and options give one reading of a word.
+spec fn Scheme.reading_key(self, word: SplitWord, choices: [Int]) -> [u8] {
+  opaque
+  key_of(@parts(word, choices, word.segments.size), @options)
+}
+
+// Returns what a reading says for the word's first `count` segments.
+spec fn Scheme.parts(self, word: SplitWord, choices: [Int], count: Int) -> [Part] {
+  if not (0 < count <= min(word.segments.size, choices.size)) { return [] }
+  @parts(word, choices, count - 1) + @part(word, word.segments[count - 1], choices[count - 1])
+}
+
+// This is empty for a letter that's skipped.
+spec fn Scheme.part(self, word: SplitWord, segment: Segment, choice: Int) -> [Part] {
+  letter = word.letters.get(segment.start) else return []
+  if segment.rule is some(position) {
+    rule = @rules.get(position) else return []
+    reading = rule.readings.get(choice) else return []
+    [Part { letter, sounds: reading.chars.remaining() }]
+  } else if @options.unknown_letters == :keep {
+    [Part { letter, sounds: [unicode.upper_char(letter)] }]
+  } else {
+    []
   }
 }

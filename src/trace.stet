@@ -35,6 +35,10 @@ pub fn Scheme.trace(self, word: Str, key: Str) -> List<Step>? {
   counts = @counts(split)
   total = count_readings(counts, @options.max_readings) else @options.max_readings
   for number in 0..total {
+    invariant every earlier in 0..number {
+      @reading_key(split, digits_of(counts, earlier)) != key.bytes
+    }
+
     choices = choices_of(counts, number)
     if @key(split, choices) == key { return @steps(split, choices) }
   }
