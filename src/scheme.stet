@@ -50,13 +50,13 @@ pub fn Scheme.new(take rules: List<Rule>, options: Options = Options {}) -> Sche
 pub fn Scheme.encode(self, word: Str) -> Encoding {
   spec whole = @split(word)
   spec ways = @counts(whole)
+  spec tried = min(reading_count(ways), @options.max_readings)
 
   claim result.is_truncated == (reading_count(ways) > @options.max_readings)
   claim result.keys.size <= @options.max_readings
   claim result.keys.is_empty() == @is_unread(whole)
-  claim every key in result.keys {
-    @is_among(key, whole, ways, min(reading_count(ways), @options.max_readings))
-  }
+  claim every key in result.keys { @is_among(key, whole, ways, tried) }
+  claim @is_unread(whole) or result.keys.map(key => key.bytes) == @first_keys(whole, ways, tried)
 
   // Unless the result says otherwise, no reading's key is missing.
   claim every choices: List<Int> {
@@ -90,6 +90,7 @@ pub fn Scheme.compare(self, first: Str, second: Str) -> Comparison {
     result.shared_keys.has(key) == (a.keys.has(key) and b.keys.has(key))
   }
 
+  claim result.shared_keys == a.keys.filter(key => b.keys.has(key))
   claim result.is_truncated == (a.is_truncated or b.is_truncated)
 
   left = @encode(first)
@@ -112,6 +113,7 @@ fn Scheme.keys(self, word: SplitWord, counts: [Positive], total: Positive) -> Li
   claim 1 <= result.size <= total
   claim every number in 0..total { result.has(@key(word, choices_of(counts, number))) }
   claim every key in result { @is_among(key, word, counts, total) }
+  claim result.map(key => key.bytes) == @first_keys(word, counts, total)
 
   if total == 1 { return [@key(word, choices_of(counts, 0))] }
 
@@ -120,11 +122,21 @@ fn Scheme.keys(self, word: SplitWord, counts: [Positive], total: Positive) -> Li
     invariant keys.size <= number
     invariant every done in 0..number { keys.has(@key(word, choices_of(counts, done))) }
     invariant every key in keys { @is_among(key, word, counts, total) }
+    invariant keys.keys().map(key => key.bytes) == @first_keys(word, counts, number)
 
     keys.put(@key(word, choices_of(counts, number)))
   }
 
   keys.into_list()
+}
+
+// Returns the keys of the word's first `total` readings, in order and without repeats.
+spec fn Scheme.first_keys(self, word: SplitWord, counts: [Positive], total: Int) -> [[u8]] {
+  if total <= 0 { return [] }
+
+  earlier = @first_keys(word, counts, total - 1)
+  key = @reading_key(word, digits_of(counts, total - 1))
+  if earlier.has(key) { earlier } else { earlier + [key] }
 }
 
 // One of the word's first `total` readings has this key.
@@ -145,6 +157,11 @@ fn Scheme.split(self, word: Str) -> SplitWord {
 
 // If such words shared an empty key, Soundex would match "Иван" with "123" and with "".
 fn Scheme.is_unread(self, word: SplitWord) -> Bool {
+  claim result
+    == (word.segments.is_empty()
+      or (@options.unknown_letters == :skip
+        and every segment in word.segments { segment.rule is none }))
+
   word.segments.all(segment => segment.rule is none and @options.unknown_letters == :skip)
 }
 
