@@ -53,4 +53,10 @@ pub fn text_of(letters: [Char]) -> Text {
   text
 }
 
-pub spec fn bytes_of(chars: [Char]) -> [u8] { chars.flat_map(char => "{char}".bytes) }
+pub spec fn bytes_of(chars: [Char]) -> [u8] {
+  claim result.char_count() == chars.size
+
+  last = chars.last() else return []
+  prove "{last}".bytes.char_count() == 1
+  bytes_of(chars[..chars.size - 1]) + "{last}".bytes
+}
