@@ -31,3 +31,14 @@ pub fn an_added_item_is_found_by_its_word(edit stored: Index<Int>, word: Str, it
 
   stored.add(word, item) == :no_keys or stored.search(word).matches.any(found => found.item == item)
 }
+
+// A match explains the word that was stored and the query that was asked, by the index's scheme.
+pub fn a_match_traces_both_of_its_words(stored: Index<Int>, query: Str, at: Size) -> Bool {
+  claim result
+
+  results = stored.search(query)
+  found = results.matches.get(at) else return true
+  word = stored.entries[found.position].word
+  stored.scheme.trace(word, found.key) == found.trace()
+    and stored.scheme.trace(query, found.key) == found.query_trace()
+}

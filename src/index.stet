@@ -38,9 +38,11 @@ pub type Match<Item: Owned> {
   query: Str,
   scheme: read Scheme,
 }
+  // So each of the two words has a trace for the key.
+  claim @scheme.encode(@word).keys.has(@key) and @scheme.encode(@query).keys.has(@key)
 
 pub fn Index.new(take scheme: Scheme) -> Index<Item> {
-  claim result.entries.is_empty()
+  claim result.entries.is_empty() and identical(result.scheme, old scheme)
 
   Index { scheme, entries: [], positions_by_key: Map(), truncated_count: 0 }
 }
@@ -113,6 +115,9 @@ pub fn Index.search(self, query: Str) -> Results<Item> {
 
   claim every found in result.matches { @is_match(found, result.query.keys) }
 
+  // A match's traces are worked out from these.
+  claim every found in result.matches { found.query == query and identical(found.scheme, @scheme) }
+
   encoding = @scheme.encode(query)
   wanted = Set.of(encoding.keys)
   matches = positions_under(@positions_by_key, encoding.keys).map(position => {
@@ -152,10 +157,18 @@ pub fn Results.is_truncated(self) -> Bool { @query.is_truncated or @truncated_en
 
 // Returns the rules that gave the stored word the shared key. A common key can have thousands of
 // matches, so a trace is only worked out when it's asked for.
-pub fn Match.trace(self) -> List<Step> { @trace_of(@word) }
+pub fn Match.trace(self) -> List<Step> {
+  claim @scheme.trace(@word, @key) == result
+
+  @trace_of(@word)
+}
 
 // Returns the rules that gave the query the shared key.
-pub fn Match.query_trace(self) -> List<Step> { @trace_of(@query) }
+pub fn Match.query_trace(self) -> List<Step> {
+  claim @scheme.trace(@query, @key) == result
+
+  @trace_of(@query)
+}
 
 fn Match.trace_of(self, word: Str) -> List<Step> {
   @scheme.trace(word, @key) else panic("both words of a match have its key")
