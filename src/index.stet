@@ -120,15 +120,26 @@ pub fn Index.search(self, query: Str) -> Results<Item> {
 
   encoding = @scheme.encode(query)
   wanted = Set.of(encoding.keys)
-  matches = positions_under(@positions_by_key, encoding.keys).map(position => {
-    entry = @entries.get(position) else panic("only stored entries are filed")
-    key = entry.encoding.keys.first_where(key => wanted.has(key))
-      else panic("an entry is only filed under its own keys")
-
-    Match { position, word: entry.word, item: entry.item, key, query, scheme: @scheme }
-  })
-
+  positions = positions_under(@positions_by_key, encoding.keys)
+  matches = positions.map(position => @match_at(position, query, wanted))
   Results { matches, query: encoding, truncated_entries: @truncated_count }
+}
+
+fn Index.match_at(self, position: Size, query: Str, wanted: Set<Text>) -> Match<Item> {
+  from self, query
+
+  spec query_keys = @scheme.encode(query).keys
+
+  proved require every key: Text { wanted.has(key) == query_keys.has(key) }
+
+  claim result.position == position and @is_match(result, query_keys)
+  claim result.query == query and identical(result.scheme, @scheme)
+
+  entry = @entries.get(position) else panic("only stored entries are filed")
+  key = entry.encoding.keys.first_where(key => wanted.has(key))
+    else panic("an entry is only filed under its own keys")
+
+  Match { position, word: entry.word, item: entry.item, key, query, scheme: @scheme }
 }
 
 fn positions_under(positions_by_key: PositionsByKey, keys: [Text]) -> List<Size> {
@@ -186,11 +197,13 @@ spec fn lists(positions_by_key: PositionsByKey, key: Text, position: Size) -> Bo
   positions_by_key.get(key) is some(positions) and positions.has(position)
 }
 
-// The match shows a stored entry, and a key that it shares with the query.
+// The match shows a stored entry, and the first of its keys that the query also has.
 spec fn Index.is_match(self, found: Match<Item>, query_keys: [Text]) -> Bool {
   @entries.get(found.position) is some(entry)
     and found.word == entry.word
     and identical(found.item, entry.item)
     and entry.encoding.keys.has(found.key)
     and query_keys.has(found.key)
+    and entry.encoding.keys.find_where(key => query_keys.has(key)) is some(first)
+    and found.key == entry.encoding.keys[first]
 }

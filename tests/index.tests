@@ -1,4 +1,4 @@
-import soundalike { Index, Options, Scheme, soundex }
+import soundalike { Index, Options, Rule, Scheme, soundex }
 import ./helpers { english }
 
 // Each word's item is its position.
@@ -24,6 +24,20 @@ test "an item comes once and in order, however many keys it shares" {
   index = index_of(english(), ["kin", "chin", "sin", "shin"])
   expect index.search("chain").matches.map(hit => "{hit.word} {hit.key}")
     == ["kin KN", "chin XN", "shin XN"]
+}
+
+test "of several shared keys, a match shows the stored word's first" {
+  scheme = Scheme.new([
+    Rule { letters: "c", readings: ["S", "K", "X"] },
+    Rule { letters: "q", readings: ["X", "K"] },
+  ])
+
+  index = index_of(scheme, ["c", "q"])
+  expect index.search("q").matches.map(hit => hit.key) == ["K", "X"]
+  expect index.search("c").matches.map(hit => hit.key) == ["S", "X"]
+
+  hit = index.search("q").matches[0]
+  expect "{hit.trace()} {hit.query_trace()}" == "[c→K (rule 0)] [q→K (rule 1)]"
 }
 
 test "a match has a trace for each of its two words" {
