@@ -42,3 +42,32 @@ pub fn a_match_traces_both_of_its_words(stored: Index<Int>, query: Str, at: Size
   stored.scheme.trace(word, found.key) == found.trace()
     and stored.scheme.trace(query, found.key) == found.query_trace()
 }
+
+pub fn a_search_is_truncated_when_one_of_its_words_is(stored: Index<Int>, query: Str) -> Bool {
+  claim result
+
+  stored.search(query).is_truncated()
+    == (stored.scheme.encode(query).is_truncated
+      or stored.entries.any(entry => stored.scheme.encode(entry.word).is_truncated))
+}
+
+// If the query and a stored word can be said alike, they match or else the caller is warned.
+pub fn the_limit_never_hides_a_match_silently(
+  stored: Index<Int>,
+  query: Str,
+  position: Size,
+  key: Text,
+) -> Bool {
+  require position < stored.entries.size
+
+  spec word = stored.entries[position].word
+
+  claim if stored.scheme.can_sound_as(query, key) and stored.scheme.can_sound_as(word, key) {
+    result
+  }
+
+  results = stored.search(query)
+  comparison = stored.scheme.compare(query, stored.entries[position].word)
+  (results.is_truncated() or results.matches.any(found => found.position == position))
+    and (comparison.is_truncated or comparison.is_match)
+}

@@ -53,6 +53,7 @@ pub fn Index.add(edit self, word: Str, take item: Item) -> Coverage {
 
   claim identical(@entries, old @entries + [added]) and identical(@scheme, old @scheme)
   claim (result == :truncated) == added.encoding.is_truncated
+  claim (result == :no_keys) == added.encoding.keys.is_empty()
 
   encoding = @scheme.encode(word)
   coverage = coverage_of(encoding)
@@ -164,7 +165,11 @@ fn positions_under(positions_by_key: PositionsByKey, keys: [Text]) -> List<Size>
 }
 
 // Returns true if the limit on readings may have hidden a match.
-pub fn Results.is_truncated(self) -> Bool { @query.is_truncated or @truncated_entries > 0 }
+pub fn Results.is_truncated(self) -> Bool {
+  claim result == (@query.is_truncated or @truncated_entries > 0)
+
+  @query.is_truncated or @truncated_entries > 0
+}
 
 // Returns the rules that gave the stored word the shared key. A common key can have thousands of
 // matches, so a trace is only worked out when it's asked for.

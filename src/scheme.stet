@@ -61,8 +61,12 @@ pub fn Scheme.encode(self, word: Str) -> Encoding {
   // Unless the result says otherwise, no reading's key is missing.
   claim every choices: List<Int> {
     if is_reading(ways, choices) and not result.is_truncated and not @is_unread(whole) {
-      result.keys.has(@key(whole, choices))
+      any key in result.keys { key.bytes == @reading_key(whole, choices) }
     }
+  }
+
+  claim every key: Text {
+    if not result.is_truncated { result.keys.has(key) == @can_sound_as(word, key) }
   }
 
   split = @split(word)
@@ -72,12 +76,22 @@ pub fn Scheme.encode(self, word: Str) -> Encoding {
   total = count_readings(counts, @options.max_readings)
   keys = @keys(split, counts, total else @options.max_readings)
   prove every choices: List<Int> {
-    if is_reading(counts, choices) and total is not none { keys.has(@key(split, choices)) }
+    if is_reading(counts, choices) and total is not none {
+      any key in keys { key.bytes == @reading_key(split, choices) }
+    }
   } by {
     every_reading_has_a_number(counts, choices)
   }
 
   Encoding { keys, is_truncated: total is none }
+}
+
+// Some reading of the word has this key, whether or not the limit lets `encode` reach it.
+pub spec fn Scheme.can_sound_as(self, word: Str, key: Str) -> Bool {
+  whole = @split(word)
+  not @is_unread(whole) and any choices: List<Int> {
+    is_reading(@counts(whole), choices) and key.bytes == @reading_key(whole, choices)
+  }
 }
 
 // Says whether two words sound alike, which is when they share a key.
@@ -111,7 +125,10 @@ pub spec fn share_a_key(first: [Text], second: [Text]) -> Bool {
 // Returns the keys of the first `total` readings.
 fn Scheme.keys(self, word: SplitWord, counts: [Positive], total: Positive) -> List<Text> {
   claim 1 <= result.size <= total
-  claim every number in 0..total { result.has(@key(word, choices_of(counts, number))) }
+  claim every number in 0..total {
+    any key in result { key.bytes == @reading_key(word, digits_of(counts, number)) }
+  }
+
   claim every key in result { @is_among(key, word, counts, total) }
   claim result.map(key => key.bytes) == @first_keys(word, counts, total)
 
@@ -120,7 +137,10 @@ fn Scheme.keys(self, word: SplitWord, counts: [Positive], total: Positive) -> Li
   var keys = Set<Text>()
   for number in 0..total {
     invariant keys.size <= number
-    invariant every done in 0..number { keys.has(@key(word, choices_of(counts, done))) }
+    invariant every done in 0..number {
+      any key in keys { key.bytes == @reading_key(word, digits_of(counts, done)) }
+    }
+
     invariant every key in keys { @is_among(key, word, counts, total) }
     invariant keys.keys().map(key => key.bytes) == @first_keys(word, counts, number)
 
