@@ -1,177 +1,170 @@
-// Compares the package with a slow model of the spec, on random tables. There are only three
-// letters and two sounds, so that rules overlap and keys collide.
+// Compares the package with a slow model of the spec, on random tables.
 
-import random
-import soundalike { Index, KeyLength, Neighbor, Options, Rule, Scheme }
+import soundalike { Coverage, Encoding, FiredRule, Index, Neighbor, Options, Rule, Scheme, Step }
+import ./random_inputs { Inputs, alphabets, capital_of }
 
-fn random_text(edit rng: random.Rng, alphabet: Str, shortest: Int, longest: Int) -> Text {
-  var text = ""
-  for _ in 0..shortest + rng.below(longest - shortest + 1) {
-    text.push_char(Char(alphabet[rng.below(alphabet.size)]))
-  }
-
-  text
-}
-
-fn random_context(edit rng: random.Rng) -> List<Neighbor> {
-  List.filled_by(max(0, rng.below(6) - 3), _ => match rng.below(4) {
-    0 => Neighbor.edge
-    1 => Neighbor.any_letter
-    2 => Neighbor.one_of(random_text(edit rng, "abc", 1, 2))
-    else => Neighbor.none_of(random_text(edit rng, "abc", 1, 2))
-  })
-}
-
-fn random_rules(edit rng: random.Rng) -> List<Rule> {
-  List.filled_by(rng.below(12), _ => Rule {
-    letters: random_text(edit rng, "abc", 1, 1 + rng.below(3)),
-    readings: List.filled_by(1 + rng.below(3), _ => random_text(edit rng, "AX-", 0, 2)),
-    preceded_by: random_context(edit rng),
-    followed_by: random_context(edit rng),
-  })
-}
-
-fn random_options(edit rng: random.Rng) -> Options {
-  lengths: List<KeyLength> = [
-    :unlimited,
-    :at_most(1 + rng.below(4)),
-    :padded(1 + rng.below(4), '0'),
-  ]
-  Options {
-    max_readings: 1 + rng.below(24),
-    unknown_letters: if rng.below(2) == 0 { :keep } else { :skip },
-    merge_repeats: rng.below(2) == 0,
-    keep_first_letter: rng.below(2) == 0,
-    key_length: lengths[rng.below(3)],
-  }
-}
+fn joined(chars: [Char]) -> Text { chars.map(char => "{char}").join("") }
 
 // The word is wrapped in dots, which stand for its edges.
-fn model_applies(rule: Rule, word: Str, at: Int) -> Bool {
-  padded = "..{word}.."
-  fits(rule.preceded_by, padded[at + 2 - rule.preceded_by.size..])
-    and word[at..].starts_with(rule.letters)
-    and fits(rule.followed_by, padded[at + 2 + rule.letters.size..])
+fn model_applies(rule: Rule, word: [Char], at: Int) -> Bool {
+  padded = "..{joined(word)}..".char_list()
+  letters = rule.letters.char_list().map(letter => Neighbor.one_of("{letter}"))
+  fits(rule.preceded_by + letters + rule.followed_by, padded[at + 2 - rule.preceded_by.size..])
 }
 
-fn fits(context: [Neighbor], text: Str) -> Bool {
+fn fits(context: [Neighbor], text: [Char]) -> Bool {
   neighbor = context.first() else return true
   is_fit = match neighbor {
     :edge => text[0] == '.'
     :any_letter => text[0] != '.'
-    :one_of(letters) => letters.contains(text[..1])
-    :none_of(letters) => not letters.contains(text[..1])
+    :one_of(letters) => names(letters, text[0])
+    :none_of(letters) => not names(letters, text[0])
   }
 
   is_fit and fits(context[1..], text[1..])
 }
 
-fn model_winner(rules: [Rule], word: Str, at: Int) -> Int? {
+fn names(letters: Str, letter: Char) -> Bool {
+  letter != '.' and letters.char_list().any(named => named == letter or named == capital_of(letter))
+}
+
+fn model_winner(rules: [Rule], word: [Char], at: Int) -> Size? {
   for size in reverse 1..4 {
-    winner = rules.find_where(rule => rule.letters.size == size and model_applies(rule, word, at))
-    if winner is not none { return winner }
+    winner =
+      rules.find_where(rule => rule.letters.char_count() == size and model_applies(rule, word, at))
+    if winner is some(position) { return position }
   }
 
   none
 }
 
 // `sounds` is none for a letter that's skipped.
-data Part { letters: Text, rule: Int?, sounds: Text? }
+data Part { letters: List<Char>, rule: Size?, sounds: Text? }
 
 // Lists every reading of the word from `at` on.
-fn model_readings(rules: [Rule], options: Options, word: Str, at: Int) -> List<List<Part>> {
-  if at == word.size { return [[]] }
-
-  letter = word[at..at + 1]
+fn model_readings(rules: [Rule], options: Options, word: [Char], at: Int = 0) -> List<List<Part>> {
+  letter = word.get(at) else return [[]]
   heads: List<Part> = if model_winner(rules, word, at) is some(rule) {
-    rules[rule].readings.map(sounds => Part { letters: rules[rule].letters, rule, sounds })
+    letters = word[at..at + rules[rule].letters.char_count()]
+    rules[rule].readings.map(sounds => Part { letters, rule, sounds })
   } else if options.unknown_letters == :keep {
-    [Part { letters: letter, rule: none, sounds: letter.upper_ascii() }]
+    [Part { letters: [letter], rule: none, sounds: "{capital_of(letter)}" }]
   } else {
-    [Part { letters: letter, rule: none, sounds: none }]
+    [Part { letters: [letter], rule: none, sounds: none }]
   }
 
   model_readings(rules, options, word, at + heads[0].letters.size)
     .flat_map(tail => heads.map(head => [head] + tail))
 }
 
-fn model_sounds(parts: [Part], options: Options) -> Text {
-  var sounds = parts.filter_map(part => part.sounds).join("").into_bytes()
+fn model_sounds(parts: [Part], options: Options) -> List<Char> {
+  var sounds = parts.filter_map(part => part.sounds).join("").char_list()
   if options.merge_repeats { sounds.dedup() }
-  sounds.utf8_lossy().replace("-", "")
+  sounds.filter(sound => sound != '-')
+}
+
+// Returns the key of these parts before it's padded.
+fn model_written(parts: [Part], options: Options) -> List<Char> {
+  first = parts.first_where(part => part.sounds is not none) else return []
+  var key = model_sounds(parts, options)
+  if options.keep_first_letter {
+    key = [capital_of(first.letters[0])] + key[model_sounds([first], options).size..]
+  }
+
+  if options.key_length is :at_most(length) | :padded(length, _) { key.truncate(length) }
+  key
 }
 
 fn model_key(reading: [Part], options: Options) -> Text? {
-  first = try reading.first_where(part => part.sounds is not none)
-  var key = model_sounds(reading, options)
-  if options.keep_first_letter {
-    key = first.letters[..1].upper_ascii() + key[model_sounds([first], options).size..]
-  }
+  if reading.all(part => part.sounds is none) { return none }
 
-  match options.key_length {
-    :unlimited => key
-    :at_most(length) => copy key.first_bytes(length)
-    :padded(length, fill) => copy (key + "{fill}".repeat(length)).first_bytes(length)
-  }
+  var key = model_written(reading, options)
+  if options.key_length is :padded(length, fill) { key.grow_to(length, fill) }
+  joined(key)
 }
 
-fn model_keys(rules: [Rule], options: Options, word: Str) -> List<Text> {
+fn model_encoding(readings: [List<Part>], options: Options) -> Encoding {
   var keys = List<Text>()
-  for reading in model_readings(rules, options, word, 0).first_items(options.max_readings) {
+  for reading in readings.first_items(options.max_readings) {
     if model_key(reading, options) is some(key) { keys.push_unique(key) }
   }
 
-  keys
+  Encoding { keys, is_truncated: readings.size > options.max_readings }
+}
+
+fn model_trace(readings: [List<Part>], options: Options, key: Str) -> List<Step> {
+  parts = readings.first_where(reading => model_key(reading, options) == key)
+    else panic("the model has no such key")
+
+  List.filled_by(parts.size, i => Step {
+    letters: joined(parts[i].letters),
+    fired: if parts[i].rule is some(position) and parts[i].sounds is some(reading) {
+      FiredRule { position, reading }
+    } else {
+      none
+    },
+    written: joined(
+      model_written(parts[..i + 1], options)[model_written(parts[..i], options).size..]
+    ),
+  })
+}
+
+fn check_words(take inputs: Inputs) {
+  rules = inputs.rules()
+  options = inputs.options
+  scheme = Scheme.new(rules, options)
+  for _ in 0..8 {
+    word = inputs.word(6)
+    readings = model_readings(rules, options, word.letters)
+    encoding = scheme.encode(word.typed)
+    expect encoding == model_encoding(readings, options)
+    for key in encoding.keys {
+      expect scheme.trace(word.typed, key) == model_trace(readings, options, key)
+    }
+  }
 }
 
 test "keys, truncation and traces agree with the model" (seed: u64) {
-  var rng = random.new(seed)
-  rules = random_rules(edit rng)
-  options = random_options(edit rng)
-  scheme = Scheme.new(rules, options)
-  for _ in 0..8 {
-    word = random_text(edit rng, "abc", 0, 6)
-    readings = model_readings(rules, options, word, 0)
-    encoding = scheme.encode(word)
-    expect encoding.keys == model_keys(rules, options, word)
-    expect encoding.is_truncated == (readings.size > options.max_readings)
+  set_time_limit(120s)
+  for alphabet in alphabets { check_words(Inputs.new(seed, alphabet)) }
+}
 
-    for key in encoding.keys {
-      steps = try scheme.trace(word, key)
-      reading = try readings.first_where(reading => model_key(reading, options) == key)
-      expect steps.map(step => step.letters) == reading.map(part => part.letters)
-      for i, part in reading {
-        expect steps[i].fired?.position == part.rule
-        expect part.rule is none or steps[i].fired?.reading == part.sounds
-      }
+fn check_searches(take inputs: Inputs) {
+  rules = inputs.rules()
+  options = inputs.options
+  words = List.filled_by(8, _ => inputs.word(4))
+  readings = words.map(word => model_readings(rules, options, word.letters))
+  encodings = readings.map(all => model_encoding(all, options))
 
-      expect steps.map(step => step.written).join("") == key.trim_chars("0")
+  var index = Index<Int>.new(Scheme.new(rules, options))
+  for item, word in words {
+    coverage = index.add(word.typed, item)
+    expect (coverage == :truncated) == encodings[item].is_truncated
+    expect (coverage == :no_keys) == encodings[item].keys.is_empty()
+  }
+
+  for i, query in words {
+    var expected = List<(Int, Text)>()
+    for item, word in words {
+      shared_keys = encodings[item].keys.filter(key => encodings[i].keys.has(key))
+      comparison = index.scheme.compare(word.typed, query.typed)
+      expect comparison.shared_keys == shared_keys
+      expect comparison.is_match == (shared_keys.size > 0)
+      if shared_keys.first() is some(key) { expected.push((item, key)) }
+    }
+
+    results = index.search(query.typed)
+    expect results.matches.map(hit => (copy hit.item, "{hit.key}")) == expected
+    expect results.is_truncated() == encodings.any(encoding => encoding.is_truncated)
+    for hit in results.matches {
+      expect hit.word == words[hit.item].typed
+      expect hit.trace() == model_trace(readings[hit.item], options, hit.key)
+      expect hit.query_trace() == model_trace(readings[i], options, hit.key)
     }
   }
 }
 
 test "searching and comparing agree with a look at every word" (seed: u64) {
-  var rng = random.new(seed)
-  rules = random_rules(edit rng)
-  options = random_options(edit rng)
-  words = List.filled_by(8, _ => random_text(edit rng, "abc", 0, 4))
-  keys = words.map(word => model_keys(rules, options, word))
-
-  var index = Index<Int>.new(Scheme.new(rules, options))
-  for item, word in words { _ = index.add(word, item) }
-  for i, query in words {
-    var expected = List<Int>()
-    for item, word in words {
-      is_match = keys[i].any(key => keys[item].has(key))
-      expect index.scheme.compare(query, word).is_match == is_match
-      if is_match { expected.push(item) }
-    }
-
-    matches = index.search(query).matches
-    expect matches.map(hit => copy hit.item) == expected
-    for hit in matches {
-      expect hit.trace() == index.scheme.trace(words[hit.item], hit.key)
-      expect hit.query_trace() == index.scheme.trace(query, hit.key)
-    }
-  }
+  set_time_limit(120s)
+  for alphabet in alphabets { check_searches(Inputs.new(seed, alphabet)) }
 }
