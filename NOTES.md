@@ -21,4 +21,5 @@
 - When there are too many readings, those that are kept vary the start of the word first. The same word always keeps the same ones.
 - If several readings give one key, the trace shows the first. If a match shares several keys, it shows the stored word's first.
 - Adding the same word or item twice stores it twice.
+- An accent on a space or a symbol is dropped with it.
 - ß is always read as ss, and a ligature as its letters.

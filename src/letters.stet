@@ -27,22 +27,20 @@ fn ascii_letters(word: [u8]) -> List<Char> {
   letters
 }
 
+// Marks count, because many scripts write their vowels with them. But one that's on a space or a
+// symbol goes with it, or it would become an accent on the letter before.
 fn only_letters(text: Str) -> Text {
-  var kept = ""
+  var kept = "", is_kept = true
   for char in text.chars {
-    if is_part_of_word(char) { kept.push_char(char) }
+    if unicode.is_default_ignorable(char) { continue }
+    is_kept = unicode.is_letter(char) or unicode.is_digit(char) or (is_kept and is_mark(char))
+    if is_kept { kept.push_char(char) }
   }
 
   kept
 }
 
-// Marks count, because many scripts write their vowels with them.
-fn is_part_of_word(char: Char) -> Bool {
-  if unicode.is_default_ignorable(char) { return false }
-  unicode.is_letter(char)
-    or unicode.is_digit(char)
-    or unicode.category(char) is :nonspacing_mark | :spacing_mark
-}
+fn is_mark(char: Char) -> Bool { unicode.category(char) is :nonspacing_mark | :spacing_mark }
 
 pub fn text_of(letters: [Char]) -> Text {
   claim result.bytes == bytes_of(letters)

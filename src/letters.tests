@@ -1,3 +1,5 @@
+import unicode
+
 fn plain(word: Str) -> Text { text_of(letters_of(word, false)) }
 fn accented(word: Str) -> Text { text_of(letters_of(word, true)) }
 
@@ -21,9 +23,16 @@ test "it doesn't matter how a letter was typed" {
   expect accented("so\u{ad}ft") == "soft"
 }
 
+test "a mark on a space or a symbol is dropped with it" {
+  expect accented(each("a≠b", "a=\u{338}b")) == "ab"
+  expect accented(each("O´Brien", "O \u{301}Brien")) == "obrien"
+  expect accented("e\u{200d}\u{301}") == "é"
+}
+
 test "other scripts keep their letters and vowel signs" {
   expect plain("Иван") == "иван"
   expect plain("हिन्दी") == "हिन्दी"
+  expect plain("\u{93f}") == "\u{93f}"  // A rule may name a vowel sign alone.
 }
 
 test "the shortcut for ASCII agrees with the general path" {
@@ -40,5 +49,18 @@ test "letters that have been read are read the same way again" {
     char = Char.of(u32(code)) else continue
     once = letters_of("{char}", keep_accents)
     expect letters_of(text_of(once), keep_accents) == once
+  }
+}
+
+test "a character is read the same way whole or in pieces" {
+  set_time_limit(120s)
+  keep_accents = each(false, true)
+  for code in 0..0x2_0000 {
+    char = Char.of(u32(code)) else continue
+    word = "a{char}b"
+    pieces = unicode.nfd(word)
+    if pieces != word {
+      expect letters_of(pieces, keep_accents) == letters_of(word, keep_accents)
+    }
   }
 }
