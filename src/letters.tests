@@ -17,6 +17,7 @@ test "accents are dropped unless they are asked for" {
 
 test "it doesn't matter how a letter was typed" {
   expect accented("E\u{301}") == "é"
+  expect accented(each("ǰ", "J\u{30c}")) == "ǰ"  // Folding its case takes this one apart.
   expect accented("İpek") == "ipek"
   expect accented("Straße") == "strasse"
   expect accented("ﬁnn Ｓｍｉｔｈ 𝐒") == "finnsmiths"
@@ -63,4 +64,22 @@ test "a character is read the same way whole or in pieces" {
       expect letters_of(pieces, keep_accents) == letters_of(word, keep_accents)
     }
   }
+}
+
+test "a letter is read the same way in either case" {
+  set_time_limit(120s)
+  keep_accents = each(false, true)
+  var exceptions = ""
+  for code in 0..0x2_0000 {
+    char = Char.of(u32(code)) else continue
+    word = "{char}"
+    for other in [unicode.upper(word), unicode.lower(word)] {
+      if other != word and letters_of(other, keep_accents) != letters_of(word, keep_accents) {
+        exceptions.add(word)
+      }
+    }
+  }
+
+  // I is the capital of both i and the dotless ı, so if those are told apart, one has to lose it.
+  expect exceptions == if keep_accents { "ı" } else { "" }
 }

@@ -63,3 +63,15 @@ test "every word of three letters has the textbook's code" {
     expect scheme.encode(word.utf8_lossy()).keys == [textbook(word)]
   }
 }
+
+// These are two consonants of one class, one of another, a vowel and an H. Six of them are enough
+// to fill a code and run past its end, with repeats on the way.
+test "every word of up to six letters of each kind has the textbook's code" {
+  set_time_limit(120s)
+  scheme = soundex()
+  var words: List<Text> = [""]
+  for _ in 0..6 {
+    words = words.flat_map(word => "BPTAH".char_list().map(letter => "{word}{letter}"))
+    for word in words { expect scheme.encode(word).keys == [textbook(word)] }
+  }
+}
