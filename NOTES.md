@@ -5,6 +5,7 @@
 - **Does the limit count readings, or different keys?** Taken as readings, which is the spec's word. So a word can be reported as truncated although the readings that were left out would only have repeated its keys.
 - **Which Soundex?** Taken as American Soundex, as the US National Archives give it, in which Ashcraft is A261. Some databases let H and W separate consonants, and give A226.
 - **What of a letter that no rule reads?** The spec is silent. It stands for itself, so that a gap in a table can't make different words match. A scheme can ask to skip such letters, and Soundex does.
+- **Is I the capital of i, or of the Turkish ı?** Taken as i. With `keep_accents`, "Işık" and "IŞIK" are therefore read differently. It's the only letter whose case matters.
 
 ## Rules that must always hold
 1. Two words match exactly when they share a key, whichever of them is the query.
@@ -20,6 +21,8 @@
 - Several words in one text are read as one, so "van Deusen" is "vandeusen", and `:edge` only means the ends of the whole text.
 - When there are too many readings, those that are kept vary the start of the word first. The same word always keeps the same ones.
 - If several readings give one key, the trace shows the first. If a match shares several keys, it shows the stored word's first.
+- A key's padding belongs to no step of its trace.
+- `keep_first_letter` keeps the first letter that isn't skipped, so the Soundex code of "3M" is M000.
 - Adding the same word or item twice stores it twice.
 - An accent on a space or a symbol is dropped with it.
 - ß is always read as ss, and a ligature as its letters.

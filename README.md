@@ -77,14 +77,24 @@ A word is read from left to right, without regard to case, spaces or punctuation
 An index lives in memory and only grows. With Soundex, adding a million words took half a second, and a search of them that found 600 took 70 microseconds. The work for one word grows with its length times the readings that are tried.
 
 ## What's proved
-These hold for every call that returns.
-- Two words match exactly when they share a key, so their order makes no difference.
-- A search returns exactly the stored entries that `compare` would match with the query, once each and in order, with the right item and a key that they share. This is proved for items of type Int, and the code never looks at an item.
-- Every letter of a word is read exactly once, by the longest rule that applies there, or the earliest of those that tie.
-- A word is reported as truncated exactly when it has more readings than the limit. Otherwise no reading's key is missing, unless the word has no letters or all of them are skipped. Every key comes from one of its readings.
-- A word has a trace for each of its keys and for no others, and the trace names the rules that won, in order.
+- **Your rules.** A scheme has the rules and options that you gave it. `Scheme.new` fails exactly when a rule has one of the mistakes above.
+- **The winner.** Every letter of a word is read exactly once, by the longest of your rules that applies there, or the earliest of those that tie.
+- **Keys.** A reading's key is the sounds that it chose from those rules, with unknown letters, merging, the first letter and the length as the options say. A word's keys are those of its first `max_readings` readings, in order and without repeats. It has none if it has no letters, or all of them are skipped.
+- **Matching.** Two words match exactly when they share a key, so their order makes no difference.
+- **Searching.** A search returns exactly the stored entries that `compare` would match with the query, once each and in order, with the right item and the first of the stored word's keys that they share.
+- **The limit.** A word is reported as truncated exactly when it has more readings than the limit, and a search exactly when the query or some stored word has. So if any readings of two words share a key, `compare` and `search` either match them or warn you. `add` says exactly when a word is truncated or has no keys.
+- **Traces.** A word has a trace for each of its keys and for no others. It shows the first reading that has the key, and each step has the letters that were read, the rule that won, the reading that was chosen and what that added to the key. Together the steps spell the key, apart from its padding. A match's traces are those of the stored word and the query, for its key, by the scheme that the index was made with.
+
+### Where the proofs stop
+- They start from a word's letters. Words and rules are proved to be reduced to letters in the same way, but what that does with case, accents and punctuation is only tested. So is which text a rule may not name, which follows from it.
+- They hold for every call that returns. That no call panics or runs forever is only tested. At run time, a search checks that each entry it finds is stored and shares a key, and a match checks that its trace exists.
+- Those about an index are for items of type Int. The code never looks at an item.
+- They take capital letters from Stet's `unicode` package on trust.
 
 ## What's only tested
-- Reducing a word and a rule to their letters (case, accents and punctuation), and refusing a bad rule.
-- Looking up a rule's readings and writing them into a key, with merging, the first letter and the length. That, the order of the keys and the rest of a trace are compared with a slow model, on random tables.
-- Soundex, against the National Archives' and Knuth's examples and the textbook algorithm.
+- Reducing text to its letters. Besides examples, every character below U+20000 is read in either case, whole and in pieces, and a second time.
+- What the failure from `Scheme.new` says, how a step is printed, and the options' defaults.
+- That the built-in table is Soundex. It's compared with the National Archives' and Knuth's examples, and with the textbook algorithm on random words, every word of three letters and every pattern of five kinds of letter up to six long.
+- Large inputs, in test/large.stet.
+
+As a check on the claims themselves, keys, traces, comparisons and searches are also compared with a slow model, on random tables and options. Its words have capitals, accents, punctuation, digits and Cyrillic, and its sounds take from one to four bytes.
