@@ -1,7 +1,9 @@
 // Turns the sounds of one reading into a key.
 
 import unicode
-import ./key_spec { Part, audible, cut, initial_of, key_of, replaced_count, sounds_of, uncut_key }
+import ./key_spec {
+  Part, audible, cut, initial_of, key_of, repeated, replaced_count, sounds_of, uncut_key,
+}
 import ./letters { bytes_of }
 import ./options { Options }
 
@@ -48,17 +50,11 @@ pub fn KeyWriter.add(edit self, letter: Char, sounds: Str) {
   for sound in sounds.chars {
     invariant heard + _rest.chars.remaining() == sounds_of(@parts)
     invariant @previous == heard.last()
-    invariant if is_replaced { replaced == sounds_of(@parts).size } else { replaced <= heard.size }
     invariant @uncut == initial + audible(heard, replaced, @options.merge_repeats)
     invariant (old @written).bytes.is_prefix_of(@written.bytes)
 
     is_merged = @options.merge_repeats and @previous == sound
-    prove is_replaced == (heard.size < replaced)
-    prove audible(heard + [sound], replaced, @options.merge_repeats)
-      == audible(heard, replaced, @options.merge_repeats)
-        + if is_replaced or is_merged or sound == separator { [] } else { [sound] }
     if not (is_replaced or is_merged or sound == separator) { @write(sound) }
-    prove @uncut == initial + audible(heard + [sound], replaced, @options.merge_repeats)
     @previous = sound
     spec heard = heard + [sound]
   }
@@ -87,14 +83,21 @@ pub fn KeyWriter.finish(take self) -> Text {
 
   claim result.bytes == key_of(old @parts, old @options)
 
+  spec unpadded = cut(@uncut, @options.key_length)
   var key = take @written
   if @options.key_length is :padded(length, fill) {
-    for _ in @length..length { key.push_char(fill) }
+    for size in @length..length {
+      // The prover can find this by itself, but only by a long search.
+      invariant key.bytes == bytes_of(unpadded) + repeated(fill, size - unpadded.size)
+
+      key.push_char(fill)
+    }
   }
 
   key
 }
 
+// The writer holds what its `parts` call for. That's only false partway through `add`.
 pub spec fn KeyWriter.is_up_to_date(self) -> Bool {
   @uncut == uncut_key(@parts, @options) and @previous == sounds_of(@parts).last()
 }

@@ -60,9 +60,6 @@ pub fn compile(rules: [Rule], keep_accents: Bool) -> List<Pattern> fails Invalid
 
   var patterns = List<Pattern>()
   for position, rule in rules {
-    invariant every i in 0..position { is_valid(rules[i], keep_accents) }
-    invariant are_patterns_of(patterns, rules[..position], keep_accents)
-
     pattern = pattern_of(rule, keep_accents) catch flaw {
       fail InvalidRule { rule: position, flaw }
     }

@@ -202,7 +202,6 @@ fn Scheme.key(self, word: SplitWord, choices: [Int]) -> Text {
 
   var writer = KeyWriter.new(@options)
   for i, segment in word.segments {
-    invariant writer.is_up_to_date() and writer.options == @options
     invariant writer.parts == @parts(word, choices, i)
 
     @write(edit writer, word, segment, choices[i])
