@@ -25,3 +25,10 @@ test "a match that the limit hides is reported from either side" {
   hidden = Comparison { is_match: false, shared_keys: [], is_truncated: true }
   expect scheme.compare("kin", "chin") == hidden and scheme.compare("chin", "kin") == hidden
 }
+
+test "an apostrophe or a stretched letter makes no difference, even when accents do" {
+  scheme = english(Options { keep_accents: each(false, true) })
+  expect scheme.compare("O\u{2bc}Brien", each("O'Brien", "O’Brien", "OBrien")).is_match
+  expect scheme.compare("Мар\u{2bc}яна", "Мар'яна").is_match
+  expect scheme.compare("مح\u{640}\u{640}مد", "محمد").is_match
+}
