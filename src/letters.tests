@@ -83,3 +83,18 @@ test "a letter is read the same way in either case" {
   // I is the capital of both i and the dotless ı, so if those are told apart, one has to lose it.
   expect exceptions == if keep_accents { "ı" } else { "" }
 }
+
+// Unicode calls some punctuation letters, and text_search only drops that along with the accents.
+test "all that keeping accents can add to a word is accents" {
+  set_time_limit(120s)
+  var exceptions = ""
+  for code in 0..0x2_0000 {
+    char = Char.of(u32(code)) else continue
+    if plain("{char}") == "" and not letters_of("{char}", true).all(is_mark) {
+      exceptions.push_char(char)
+    }
+  }
+
+  // The ʻokina works as an accent in Hawaiian and Uzbek.
+  expect exceptions == "\u{2bb}"
+}
