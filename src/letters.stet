@@ -3,6 +3,11 @@
 import text_search
 import unicode
 
+// Unicode calls these two letters. The tatweel only stretches the Arabic letter before it, so a
+// mark on it belongs to that letter.
+const modifier_apostrophe: Char = '\u{2bc}'
+const tatweel: Char = '\u{640}'
+
 // Returns a word's letters and digits in lower case. Spaces and punctuation make no sound, so they
 // are dropped, and "O'Brien" is read as "obrien".
 pub fn letters_of(word: Str, keep_accents: Bool) -> List<Char> {
@@ -32,13 +37,15 @@ fn ascii_letters(word: [u8]) -> List<Char> {
 fn only_letters(text: Str) -> Text {
   var kept = "", is_kept = true
   for char in text.chars {
-    if unicode.is_default_ignorable(char) { continue }
-    is_kept = unicode.is_letter(char) or unicode.is_digit(char) or (is_kept and is_mark(char))
+    if unicode.is_default_ignorable(char) or char == tatweel { continue }
+    is_kept = is_letter(char) or unicode.is_digit(char) or (is_kept and is_mark(char))
     if is_kept { kept.push_char(char) }
   }
 
   kept
 }
+
+fn is_letter(char: Char) -> Bool { unicode.is_letter(char) and char != modifier_apostrophe }
 
 fn is_mark(char: Char) -> Bool { unicode.category(char) is :nonspacing_mark | :spacing_mark }
 

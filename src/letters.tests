@@ -30,6 +30,11 @@ test "a mark on a space or a symbol is dropped with it" {
   expect accented("e\u{200d}\u{301}") == "é"
 }
 
+test "a mark on a tatweel belongs to the letter that it stretches" {
+  expect accented("ب\u{640}\u{64e}") == "ب\u{64e}"
+  expect accented("ب\u{651}\u{640}\u{64e}") == accented("ب\u{651}\u{64e}")
+}
+
 test "other scripts keep their letters and vowel signs" {
   expect plain("Иван") == "иван"
   expect plain("हिन्दी") == "हिन्दी"
