@@ -23,6 +23,11 @@ test "accents, punctuation, digits and other scripts don't change a code" {
   expect code("3M") == "M000" and code("Bob-Иb") == "B100"
 }
 
+test "an Icelandic name has the code of its English spelling" {
+  expect code(each("Thordur", "Þórður")) == "T636"
+  expect code(each("Hafthor", "Hafþór")) == "H136"
+}
+
 test "a word with no Latin letters has no code" {
   expect soundex().encode(each("", "42", "Иван")).keys == []
 }
