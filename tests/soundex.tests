@@ -1,4 +1,5 @@
 import soundalike { Encoding, Rule, Scheme, soundex }
+import unicode
 
 fn code(word: Str) -> Text { soundex().encode(word).keys.join(" ") }
 
@@ -26,6 +27,19 @@ test "accents, punctuation, digits and other scripts don't change a code" {
 test "an Icelandic name has the code of its English spelling" {
   expect code(each("Thordur", "Þórður")) == "T636"
   expect code(each("Hafthor", "Hafþór")) == "H136"
+}
+
+// The ranges are Latin-1 with Latin Extended-A, and the letters that Romanian and Vietnamese add.
+test "no Latin letter of a European or Vietnamese name is skipped" {
+  (first, last) =
+    each((0xc0, 0x17f), (0x218, 0x21b), (0x1a0, 0x1a1), (0x1af, 0x1b0), (0x1ea0, 0x1ef9))
+  var skipped = ""
+  for point in first..=last {
+    char = try Char.of(u32(point))
+    if unicode.is_letter(char) and code("{char}") == "" { skipped.push_char(char) }
+  }
+
+  expect skipped == ""
 }
 
 test "a word with no Latin letters has no code" {
