@@ -26,3 +26,4 @@
 - Adding the same word or item twice stores it twice.
 - An accent on a space or a symbol is dropped with it.
 - ß is always read as ss, and a ligature as its letters.
+- Without `keep_accents`, letters such as æ, ð, ø and þ are read as ae, d, o and th, and other scripts' digits as 0 to 9. With it, they're all told apart.

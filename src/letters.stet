@@ -16,11 +16,14 @@ pub fn letters_of(word: Str, keep_accents: Bool) -> List<Char> {
   // Symbols are dropped first, or normalizing would spell ™ as two letters. Normalizing and folding
   // can each leave work for the other, and can bring in punctuation, as with ŀ.
   normal = unicode.nfkc(fold_case(unicode.nfkc(only_letters(word))))
-  only_letters(if keep_accents { normal } else { text_search.fold(normal) }).char_list()
+  only_letters(if keep_accents { normal } else { drop_accents(normal) }).char_list()
 }
 
 // Unicode folds İ to an i with a second dot, which would keep "İpek" from matching "ipek".
 fn fold_case(text: Str) -> Text { unicode.fold_full(text).replace("i\u{307}", "i") }
+
+// text_search spells æ, ð and ø in plain letters, but not þ, which Soundex would then skip.
+fn drop_accents(text: Str) -> Text { text_search.fold(text).replace("þ", "th") }
 
 fn ascii_letters(word: [u8]) -> List<Char> {
   var letters = List<Char>()

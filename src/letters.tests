@@ -13,6 +13,7 @@ test "case, spaces and punctuation are dropped, and digits stay" {
 test "accents are dropped unless they are asked for" {
   expect plain("Émile Bjørn Łukasz") == "emilebjornlukasz"
   expect accented("Émile Bjørn Łukasz") == "émilebjørnłukasz"
+  expect plain("Sæþór") == "saethor" and accented("Sæþór") == "sæþór"
 }
 
 test "it doesn't matter how a letter was typed" {
