@@ -53,3 +53,10 @@ test "a rule can't name text that words never hold" {
   expect refusal(rule("a", [:one_of("ßz")]), keep_accents: true)
     == `rule 1 has "ßz", which in a word is read as "ssz"`
 }
+
+// Unicode has no single character for any of these.
+test "a neighbor can't list a letter that takes two places" {
+  expect refusal(rule("k", preceded_by: [:one_of("ẹ\u{301}")]), keep_accents: true) != "accepted"
+  expect refusal(rule("k", followed_by: [:none_of("aọ\u{300}")]), keep_accents: true) != "accepted"
+  expect refusal(rule("र", followed_by: [:one_of(each("ज\u{93c}", "\u{95b}"))])) != "accepted"
+}
