@@ -8,6 +8,10 @@ import unicode
 const modifier_apostrophe: Char = '\u{2bc}'
 const tatweel: Char = '\u{640}'
 
+// The first and last code point of each range.
+const diacritics: List<Int> =
+  unicode.property_ranges("Diacritic") else panic("Unicode has this property")
+
 // Returns a word's letters and digits in lower case. Spaces and punctuation make no sound, so they
 // are dropped, and "O'Brien" is read as "obrien".
 pub fn letters_of(word: Str, keep_accents: Bool) -> List<Char> {
@@ -51,6 +55,15 @@ fn only_letters(text: Str) -> Text {
 fn is_letter(char: Char) -> Bool { unicode.is_letter(char) and char != modifier_apostrophe }
 
 fn is_mark(char: Char) -> Bool { unicode.category(char) is :nonspacing_mark | :spacing_mark }
+
+// Returns true if these are a letter and its accent, as in ẹ́, which has no character of its own.
+// A vowel sign isn't an accent, but a sound in its own right.
+pub fn is_accented_letter(letter: Char, next: Char) -> Bool {
+  not is_mark(letter)
+    and is_mark(next)
+    and (unicode.script(next) is :inherited
+      or diacritics.chunks(2).any(range => range[0] <= Int(next) <= range[1]))
+}
 
 pub fn text_of(letters: [Char]) -> Text {
   claim result.bytes == bytes_of(letters)

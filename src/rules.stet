@@ -1,7 +1,7 @@
 // Rules as a caller writes them, and the checked form in which they are matched against a word.
 
 import unicode
-import ./letters { letters_of, text_of }
+import ./letters { is_accented_letter, letters_of, text_of }
 
 // Says how some letters sound when they have certain neighbors.
 pub data Rule {
@@ -20,7 +20,12 @@ pub type Neighbor = edge | any_letter | one_of(Text) | none_of(Text)
 // A rule that could never work as it's written. `rule` is its position in the table, from 0.
 pub data InvalidRule { rule: Size, flaw: Flaw }
 
-pub type Flaw = no_letters | no_readings | empty_neighbor | never_in_a_word(Misspelling)
+pub type Flaw =
+  | no_letters
+  | no_readings
+  | empty_neighbor
+  | never_in_a_word(Misspelling)
+  | two_places(Text)
 
 // The rule says `written`, but in a word that text is turned into `read_as` before rules see it.
 pub data Misspelling { written: Text, read_as: Text }
@@ -33,6 +38,9 @@ InvalidRule is Shown {
       :empty_neighbor => "rule {@rule} has a neighbor that lists no letters"
       :never_in_a_word(text) =>
         "rule {@rule} has \"{text.written}\", which in a word is read as \"{text.read_as}\""
+      :two_places(letter) =>
+        "rule {@rule} has a neighbor that lists \"{letter}\", which takes two places in a word"
+          + " (to list an accent by itself, put it first)"
     }
   }
 }
@@ -93,9 +101,25 @@ fn condition_of(neighbor: Neighbor, keep_accents: Bool) -> Condition fails Flaw 
     :edge => :edge
     :any_letter => :any_letter
     :one_of("") | :none_of("") => fail :empty_neighbor
-    :one_of(text) => :one_of(checked_letters(text, keep_accents))
-    :none_of(text) => :none_of(checked_letters(text, keep_accents))
+    :one_of(text) => :one_of(listed_letters(text, keep_accents))
+    :none_of(text) => :none_of(listed_letters(text, keep_accents))
   }
+}
+
+// A neighbor is one place. If ẹ́ were listed as its two characters, it would also stand for a bare
+// ẹ, and for the accent on any other letter.
+fn listed_letters(written: Str, keep_accents: Bool) -> List<Char> fails Flaw {
+  claim succeeds == is_list_of_letters(written, keep_accents)
+  claim if succeeds { result == letters_of(written, keep_accents) }
+
+  letters = checked_letters(written, keep_accents)
+  for i in 1..letters.size {
+    if is_accented_letter(letters[i - 1], letters[i]) {
+      fail :two_places(text_of(letters[i - 1..i + 1]))
+    }
+  }
+
+  letters
 }
 
 // Only case is forgiven. If a rule for "ç" were turned into one for "c", as a word is, it would
@@ -178,8 +202,14 @@ pub spec fn is_valid(rule: Rule, keep_accents: Bool) -> Bool {
 spec fn is_valid_neighbor(neighbor: Neighbor, keep_accents: Bool) -> Bool {
   match neighbor {
     :edge | :any_letter => true
-    :one_of(text) | :none_of(text) => text != "" and is_read_as_written(text, keep_accents)
+    :one_of(text) | :none_of(text) => text != "" and is_list_of_letters(text, keep_accents)
   }
+}
+
+spec fn is_list_of_letters(text: Str, keep_accents: Bool) -> Bool {
+  letters = letters_of(text, keep_accents)
+  is_read_as_written(text, keep_accents)
+    and every i in 1..letters.size { not is_accented_letter(letters[i - 1], letters[i]) }
 }
 
 spec fn is_read_as_written(text: Str, keep_accents: Bool) -> Bool {

@@ -54,9 +54,29 @@ test "a rule can't name text that words never hold" {
     == `rule 1 has "ßz", which in a word is read as "ssz"`
 }
 
+fn two_places(letter: Str) -> Text {
+  "rule 1 has a neighbor that lists \"{letter}\", which takes two places in a word"
+    + " (to list an accent by itself, put it first)"
+}
+
 // Unicode has no single character for any of these.
 test "a neighbor can't list a letter that takes two places" {
-  expect refusal(rule("k", preceded_by: [:one_of("ẹ\u{301}")]), keep_accents: true) != "accepted"
-  expect refusal(rule("k", followed_by: [:none_of("aọ\u{300}")]), keep_accents: true) != "accepted"
-  expect refusal(rule("र", followed_by: [:one_of(each("ज\u{93c}", "\u{95b}"))])) != "accepted"
+  expect refusal(rule("k", preceded_by: [:one_of("ẹ\u{301}")]), keep_accents: true)
+    == two_places("ẹ\u{301}")
+  expect refusal(rule("k", followed_by: [:none_of("aọ\u{300}")]), keep_accents: true)
+    == two_places("ọ\u{300}")
+  expect refusal(rule("र", followed_by: [:one_of(each("ज\u{93c}", "\u{95b}"))]))
+    == two_places("ज\u{93c}")
+}
+
+test "such a letter can be a rule's letters, or two neighbors" {
+  word = "ẹkẹ\u{301}kọ\u{301}k"
+  expect places(rule("ẹ\u{301}"), word) == [2]
+  expect places(rule("k", preceded_by: [:one_of("ẹ"), :one_of("\u{301}")]), word) == [4]
+}
+
+test "a neighbor can list accents first, and vowel signs anywhere" {
+  expect places(rule("k", preceded_by: [:one_of("\u{300}\u{301}ẹ")]), "ẹkọ\u{301}kak") == [1, 4]
+  expect places(rule("क", followed_by: [:one_of("अए\u{947}\u{93e}\u{94d}")]), "केकक्") == [0, 3]
+  expect places(rule("k", followed_by: [:one_of("e\u{301}")]), "keké") == [2]
 }
