@@ -40,6 +40,33 @@ fn index_and_search(name: Str, take scheme: Scheme, count: Size) {
   check(is_each_found, "{name}, 1000 searches with {total} matches", start)
 }
 
+fn time_to_encode(scheme: Scheme, words: [Text]) -> Duration {
+  start = Clock.monotonic()
+  if words.any(word => scheme.encode(word).keys.size != 1) { panic("each word has one key") }
+  Clock.monotonic() - start
+}
+
+// The table has a rule for each word of a pronouncing dictionary. Its time is compared with that of
+// a small one, so that it doesn't matter how fast the machine is.
+fn dictionary(count: Size) {
+  words = random_words(count)
+  rules = words.map(word => {
+    Rule { letters: word, readings: ["!"], preceded_by: [:edge], followed_by: [:edge] }
+  })
+
+  others = words.map(word => "{word}0")
+  small = time_to_encode(Scheme.new(rules[..1000]), others)
+  start = Clock.monotonic()
+  scheme = Scheme.new(rules)
+  large = time_to_encode(scheme, others)
+  if large > small * 25 { panic("{count} rules took {large}, where 1000 took {small}") }
+  check(
+    words.all(word => scheme.encode(word).keys == ["!"]),
+    "a dictionary of {count} words",
+    start,
+  )
+}
+
 fn long_ambiguous_word(size: Size) {
   scheme = Scheme.new([Rule { letters: "é", readings: ["A", "B"] }], Options { keep_accents: true })
   word = "É".repeat(size)
@@ -66,6 +93,7 @@ fn many_readings(letters: Size) {
 fn main() {
   index_and_search("Soundex", soundex(), 1_000_000)
   index_and_search("2000 branching rules", branching_scheme(2000), 200_000)
+  dictionary(130_000)
   long_ambiguous_word(200_000)
   many_readings(17)
 }
