@@ -54,6 +54,9 @@ fn RuleTable.winner(self, word: [Char], at: Size) -> Size? {
 
   claim is_winner(@patterns, word, at, result)
 
+  // No time is spent on rules for other letters, however many of them the table has.
+  claim before Pattern.applies(tried, _, _) { tried.letters.is_prefix_of(word[at..]) }
+
   // This is why it's enough to look at the rules that start with the letter here.
   prove every pattern in @patterns {
     if applies_at(pattern, word, at) { pattern.letters[0] == word[at] }
