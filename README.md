@@ -74,7 +74,7 @@ A word is read from left to right, without regard to case, spaces or punctuation
 | `index.search(query)` | The `matches` in the order that they were added, and `is_truncated()`, which says that the query or some stored word has more readings than the limit. |
 | `found.trace()`, `found.query_trace()` | How a match's word, and the query, got the shared `key`. |
 
-An index lives in memory and only grows. With Soundex, adding a million words took half a second, and a search of them that found 600 took 70 microseconds. The work for one word grows with its length times the readings that are tried.
+An index lives in memory and only grows. With Soundex, adding a million words took under a second, and a search of them that found 600 took 70 microseconds. The work for one word grows with its length times the readings that are tried. Only the rules whose letters it holds are tried, so a table can be a whole dictionary: with 130,000 rules, a million words took two seconds.
 
 ## What's proved
 - **Your rules.** A scheme has the rules and options that you gave it. `Scheme.new` fails exactly when a rule has one of the mistakes above.

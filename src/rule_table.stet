@@ -2,15 +2,27 @@
 
 import ./rules { Pattern, applies_at }
 
-// `by_first_letter` lists the positions of the rules that start with each letter, so that a large
-// table is about as quick as a small one.
-pub type RuleTable { pub readonly patterns: List<Pattern>, by_first_letter: Map<Char, List<Size>> }
-  claim every _, positions in @by_first_letter {
-    every position in positions { position < @patterns.size }
+// Rules are looked up by their letters, so that a large table is about as quick as a small one.
+pub type RuleTable {
+  pub readonly patterns: List<Pattern>,
+  positions_by_letters: Map<List<Char>, List<Size>>,
+  // How many letters to look up, for the rules that start with each one.
+  sizes_by_first_letter: Map<Char, List<Size>>,
+}
+  claim every letters, positions in @positions_by_letters {
+    positions.is_sorted() and every position in positions {
+      position < @patterns.size and @patterns[position].letters == letters
+    }
   }
 
   claim every position, pattern in @patterns {
-    @by_first_letter.get(pattern.letters[0]) is some(positions) and positions.has(position)
+    @positions_by_letters.get(pattern.letters) is some(positions) and positions.has(position)
+  }
+
+  claim every _, sizes in @sizes_by_first_letter { sizes.is_sorted() }
+  claim every pattern in @patterns {
+    @sizes_by_first_letter.get(pattern.letters[0]) is some(sizes)
+      and sizes.has(pattern.letters.size)
   }
 
 // The letters from `start` up to `end`, and the position of the rule that reads them. Where no
@@ -20,7 +32,7 @@ pub data Segment { start: Size, end: Size, rule: Size? }
 pub fn RuleTable.new(take patterns: List<Pattern>) -> RuleTable {
   claim result.patterns == old patterns
 
-  var table = RuleTable { patterns: [], by_first_letter: Map() }
+  var table = RuleTable { patterns: [], positions_by_letters: Map(), sizes_by_first_letter: Map() }
   for pattern in take patterns { table.add(pattern) }
   table
 }
@@ -28,7 +40,10 @@ pub fn RuleTable.new(take patterns: List<Pattern>) -> RuleTable {
 fn RuleTable.add(edit self, take pattern: Pattern) {
   claim @patterns == old @patterns + [old pattern]
 
-  @by_first_letter.get_or_insert(pattern.letters[0], []).push(@patterns.size)
+  @positions_by_letters.get_or_insert(pattern.letters, []).push(@patterns.size)
+  edit sizes = @sizes_by_first_letter.get_or_insert(pattern.letters[0], [])
+  sizes.push_unique(pattern.letters.size)
+  sizes.sort()
   @patterns.push(pattern)
 }
 
@@ -62,31 +77,36 @@ fn RuleTable.winner(self, word: [Char], at: Size) -> Size? {
     if applies_at(pattern, word, at) { pattern.letters[0] == word[at] }
   }
 
-  candidates = try @by_first_letter.get(word[at])
-  var best: Size? = none
-  for tried, position in candidates {
-    invariant if best is some(leader) {
-      leader < @patterns.size and applies_at(@patterns[leader], word, at)
+  sizes = try @sizes_by_first_letter.get(word[at])
+  for untried, size in reverse sizes {
+    invariant every pattern in @patterns {
+      if applies_at(pattern, word, at) { sizes[..untried].has(pattern.letters.size) }
     }
 
-    invariant every other in candidates[..tried] {
-      if applies_at(@patterns[other], word, at) {
-        best is some(leader) and not @outranks(other, leader)
-      }
-    }
-
-    if best is some(rival) and not @outranks(position, rival) { continue }
-    if @patterns[position].applies(word, at) { best = position }
+    if @earliest(word, at, size) is some(position) { return position }
   }
 
-  best
+  none
 }
 
-fn RuleTable.outranks(self, rule: Size, rival: Size) -> Bool {
-  require rule < @patterns.size, rival < @patterns.size
+// Returns the first rule of `size` letters that applies.
+fn RuleTable.earliest(self, word: [Char], at: Size, size: Size) -> Size? {
+  claim if result is some(position) {
+    position < @patterns.size
+      and @patterns[position].letters.size == size
+      and applies_at(@patterns[position], word, at)
+  }
 
-  lead = @patterns[rule].letters.size - @patterns[rival].letters.size
-  lead > 0 or (lead == 0 and rule < rival)
+  claim every other, pattern in @patterns {
+    if pattern.letters.size == size and applies_at(pattern, word, at) {
+      result is some(position) and position <= other
+    }
+  }
+
+  if at + size > word.size { return none }
+
+  candidates = try @positions_by_letters.get(word[at..at + size])
+  candidates.first_where(position => @patterns[position].applies(word, at))
 }
 
 // The longest rule that applies wins, and table order settles ties.
