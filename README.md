@@ -57,8 +57,8 @@ A word is read from left to right, without regard to case, spaces or punctuation
 | Option | Default | What it does |
 |-|-|-|
 | `max_readings` | 64 | Limits how many readings of a word become keys. A word's readings are all the combinations of its rules' readings. |
-| `keep_accents` | false | Tells é from e. |
-| `unknown_letters` | `:keep` | A letter or digit that no rule reads stands for itself, as a capital. With `:skip` it's left out. |
+| `keep_accents` | false | Tells é from e, and þ from th. |
+| `unknown_letters` | `:keep` | A letter or digit that no rule reads stands for itself, as a capital, so an x with no rule sounds like the reading `"X"`. With `:skip` it's left out. |
 | `merge_repeats` | false | Writes a run of one sound once. |
 | `keep_first_letter` | false | Starts the key with the word's first letter, in place of the first rule's sounds. |
 | `key_length` | `:unlimited` | `:at_most(6)` cuts keys short, and `:padded(4, '0')` also fills them up. |
@@ -86,7 +86,7 @@ An index lives in memory and only grows. With Soundex, adding a million words to
 - **Traces.** A word has a trace for each of its keys and for no others. It shows the first reading that has the key, and each step has the letters that were read, the rule that won, the reading that was chosen and what that added to the key. Together the steps spell the key, apart from its padding. A match's traces are those of the stored word and the query, for its key, by the scheme that the index was made with.
 
 ### Where the proofs stop
-- They start from a word's letters. Words and rules are proved to be reduced to letters in the same way, but what that does with case, accents and punctuation is only tested. So is which text a rule may not name, which follows from it.
+- They start from a word's letters. Words and rules are proved to be reduced to letters in the same way, but what that does with case, accents and punctuation is only tested. So is which text a rule may not name, and which letters take two places.
 - They hold for every call that returns. That no call panics or runs forever is only tested. At run time, a search checks that each entry it finds is stored and shares a key, and a match checks that its trace exists.
 - Those about an index are for items of type Int. The code never looks at an item.
 - They take capital letters from Stet's `unicode` package on trust.
@@ -94,7 +94,8 @@ An index lives in memory and only grows. With Soundex, adding a million words to
 ## What's only tested
 - Reducing text to its letters. Besides examples, every character below U+20000 is read in either case, whole and in pieces, and a second time.
 - What the failure from `Scheme.new` says, how a step is printed, and the options' defaults.
+- That a neighbor with an accent is either refused or never taken for another letter.
 - That the built-in table is Soundex. It's compared with the National Archives' and Knuth's examples, and with the textbook algorithm on random words, every word of three letters and every pattern of five kinds of letter up to six long.
-- Large inputs, in test/large.stet.
+- Large inputs and their speed, in test/large.stet.
 
 As a check on the claims themselves, keys, traces, comparisons and searches are also compared with a slow model, on random tables and options. Its words have capitals, accents, punctuation, digits and Cyrillic, and its sounds take from one to four bytes.
