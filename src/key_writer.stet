@@ -51,6 +51,8 @@ pub fn KeyWriter.add(edit self, letter: Char, sounds: Str) {
     invariant heard + _rest.chars.remaining() == sounds_of(@parts)
     invariant @previous == heard.last()
     invariant @uncut == initial + audible(heard, replaced, @options.merge_repeats)
+
+    // A key only grows, which lets a trace say what each step added.
     invariant (old @written).bytes.is_prefix_of(@written.bytes)
 
     is_merged = @options.merge_repeats and @previous == sound
