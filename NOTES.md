@@ -1,26 +1,33 @@
 # Notes
 
 ## Open questions about the spec
-- **Does a rule's context count toward its length?** Taken as no. The longest rule is the one that reads the most letters, so a rule for "c before e" has to come before the rule for a plain "c". One that comes after it never fires, and isn't refused. That's easy to do by adding rules to the end of Soundex's.
-- **Does the limit count readings, or different keys?** Taken as readings, which is the spec's word. So a word can be reported as truncated although the readings that were left out would only have repeated its keys. One such word in an index makes every search say that it's truncated.
-- **Which Soundex?** Taken as American Soundex, as the US National Archives give it, in which Ashcraft is A261. Some databases let H and W separate consonants, and give A226.
-- **What of a letter that no rule reads?** The spec is silent. It stands for itself, as a capital. So it sounds like any reading with that character: if "ch" reads as X and x has no rule, "much" matches "mux". A scheme can ask to skip such letters, and Soundex does.
-- **Is I the capital of i, or of the Turkish ı?** Taken as i. With `keep_accents`, "Işık" and "IŞIK" are therefore read differently. It's the only letter whose case matters. With a rule for ı, a search for "YILMAZ" misses "Yılmaz".
-- **Are ʿ, ʾ, ʹ and ʻ letters, or apostrophes?** Taken as letters, as Unicode has them, though ʻ only counts with `keep_accents`. So a rule can give them a sound, but in a scheme that keeps unknown letters, "ʿAli" doesn't match "'Ali" unless a rule silences the ʿ.
-- **Is a letter that Unicode only has as two characters, such as ẹ́ or ज़, one letter?** Taken as two. So a rule for ẹ also reads the start of ẹ́, unless there's a rule for ẹ́, and a neighbor ẹ also fits the start of it.
+- **Does a letter that the scheme skips count toward a distance?** Taken as yes, as a digit and a silent letter do. So in Soundex, "Smith2" is 1 from "Smith".
+- **Which pairing has to keep the query's order, to win a tie?** Taken as the one that the match shows, even if another with the same distance would keep it.
 
 ## Rules that must always hold
 1. Two words match exactly when they share a key, whichever of them is the query.
-2. A search finds every stored item whose word matches, once each, and nothing else.
+2. A word search finds every stored item whose word matches, once each, and nothing else.
 3. At each place in a word, the longest rule that applies wins, and the earlier one wins a tie.
 4. I get the key of every reading of my word, or else I'm told that there were more readings than the limit allows.
 5. A trace shows the rules that really made the key.
 6. The built-in Soundex gives the standard codes.
+7. A name search finds every stored name whose words can be paired with the query's, once each, and nothing else.
+8. The best n are exactly the first n of the full order, so no name left out is closer than one that's shown.
 
 ## Other rules that a user would notice
+### Decided by the owner
+- A rule's context doesn't count toward its length. So a rule for "c before e" has to come before the rule for a plain "c". One that comes after it is legal, and never fires.
+- The limit counts readings, and not different keys. So a word can be reported as truncated although the readings that were left out would only have repeated its keys. One such word in an index makes every search say that it's truncated.
+- Soundex is American Soundex, as the US National Archives give it, in which Ashcraft is A261.
+- A letter that no rule reads stands for itself, as a capital, unless the scheme skips such letters. So if "ch" reads as X and x has no rule, "much" matches "mux".
+- I is the capital of i, and not of the Turkish ı. So with `keep_accents`, "Işık" and "IŞIK" are read differently, and with a rule for ı, a search for "YILMAZ" misses "Yılmaz".
+- ʿ, ʾ, ʹ and ʻ are letters, though ʻ only counts with `keep_accents`. So in a scheme that keeps unknown letters, "ʿAli" doesn't match "'Ali" unless a rule silences the ʿ.
+- A letter that Unicode only has as two characters, such as ẹ́ or ज़, is two letters. So a rule for ẹ also reads the start of ẹ́, unless there's a rule for ẹ́, and a neighbor ẹ also fits the start of it.
+
+### Words
 - A word with no letters, or whose letters are all skipped, has no keys, and matches nothing, not even itself. In Soundex that includes any word without a Latin letter. It also skips a few rare Latin ones, such as ȝ and the click ǃ.
 - A reading that makes no sound gives the empty key, so two silent words match.
-- Several words in one text are read as one, so "van Deusen" is "vandeusen", and `:edge` only means the ends of the whole text.
+- Outside a name index, several words in one text are read as one, so "van Deusen" is "vandeusen", and `:edge` only means the ends of the whole text.
 - When there are too many readings, those that are kept vary the start of the word first. The same word always keeps the same ones.
 - If several readings give one key, the trace shows the first. If a match shares several keys, it shows the stored word's first.
 - A key's padding belongs to no step of its trace.
@@ -31,3 +38,15 @@
 - ß is always read as ss, ᾳ as αι, and a ligature as its letters.
 - Numerals such as Ⅷ and ², and circled letters, are dropped as symbols. So are the apostrophe ʼ and the Arabic tatweel.
 - Without `keep_accents`, letters such as æ, ð, ø and þ are read as ae, d, o and th, and other scripts' digits as 0 to 9. With it, they're all told apart.
+
+### Full names
+- A name or a query is divided at Unicode's white space and dash punctuation, and at `, . ; : / & ( )`. Nothing else divides, so a soft hyphen, a minus sign and a full-width comma don't.
+- Each word is encoded alone, with its own edges and its own limit on readings. So an accent that follows a divider starts the next word.
+- A word with no keys is ignored, and isn't counted as left over. A silent word has the empty key, so it does count.
+- Adding always stores the item. It reports no keys if the name has no words, truncated if any word is, and otherwise complete.
+- A name matches when each word of the query can be paired with a different word of the name that it shares a key with, in any order. A query with no words finds nothing.
+- A pair's distance is the fewest insertions, deletions and replacements of one letter, as the scheme reads letters. A match uses the pairing with the least total. Among equal ones, the query's first word takes the earliest stored word that it can, then the second, and so on.
+- The least distance comes first. Ties go to the name with fewer words left over, then to one whose pairing keeps the query's order, then to the one added first.
+- Results give the total number of matches, however few were asked for. They're truncated exactly when a word of the query or of any stored name is.
+- A pair shows both words as written, and the first of the stored word's keys that they share.
+- A search doesn't go through every stored name, and stays quick when many words of one name sound alike.
