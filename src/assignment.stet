@@ -23,7 +23,8 @@ data Route { row: Size, cost: Int }
 // The best route that was found to each column, and the free column that's cheapest to reach.
 data Search { routes: List<Route?>, end: Size }
 
-// Returns each row's column, or none if the rows can't all have one.
+// Returns each row's column, or none if the rows can't all have one. Among equally cheap answers,
+// the first row takes the earliest column that it can, then the second, and so on.
 pub fn cheapest_assignment(costs: [Costs], width: Size) -> List<Size>? {
   require every row in costs { row.size == width }
 
@@ -39,6 +40,7 @@ pub fn cheapest_assignment(costs: [Costs], width: Size) -> List<Size>? {
     assignment.add_row(search)
   }
 
+  for row in 0..costs.size { assignment.move_earlier(costs, row) }
   assignment.columns
 }
 
@@ -104,6 +106,73 @@ fn Assignment.add_row(edit self, search: Search) {
 
   @holders[free] = @columns.size
   @columns.push(free)
+}
+
+// Gives a row the earliest column that it can have at no extra cost, without moving an earlier row.
+fn Assignment.move_earlier(edit self, costs: [Costs], row: Size) {
+  home = @columns[row]
+  if not @wants_earlier(costs, row) { return }
+
+  var moves = @moves_to_fill(costs, row)
+  for earlier in 0..home {
+    if moves[earlier] is not none and @suits(costs, row, earlier) {
+      @rotate(edit moves, home, earlier)
+      return
+    }
+  }
+}
+
+// This is usually false, which saves looking for moves.
+fn Assignment.wants_earlier(self, costs: [Costs], row: Size) -> Bool {
+  for earlier in 0..@columns[row] {
+    is_settled = @holders[earlier] is some(holder) and holder < row
+    if not is_settled and @suits(costs, row, earlier) { return true }
+  }
+
+  false
+}
+
+// Finds the columns that a row could take at no extra cost to the later rows. For each, it returns
+// where that column's holder would go, in a chain that ends by filling the row's own column. A free
+// column's "holder" is a gap, which can go to any column that has no price.
+fn Assignment.moves_to_fill(self, costs: [Costs], row: Size) -> List<Size?> {
+  var moves = List<Size?>.filled(@prices.size, none), have_gaps_moved = false
+  var targets: List<Size> = [@columns[row]]
+  while targets.pop() is some(target) {
+    for later in row + 1..@columns.size {
+      column = @columns[later]
+      if moves[column] is none and @suits(costs, later, target) {
+        moves[column] = target
+        targets.push(column)
+      }
+    }
+
+    if have_gaps_moved or @prices[target] != 0 { continue }
+    have_gaps_moved = true
+    for column, holder in @holders {
+      if holder is none {
+        moves[column] = target
+        targets.push(column)
+      }
+    }
+  }
+
+  moves
+}
+
+// Moves the holder of `home` to `start`, and follows the chain from there. Whoever has just been
+// displaced waits in `home`.
+fn Assignment.rotate(edit self, edit moves: [Size?], home: Size, start: Size) {
+  var column = start
+  while column != home {
+    @swap_holders(home, column)
+    column = moves[column].take() else panic("a chain of moves has no loop")
+  }
+}
+
+// Returns true if a row would pay the same for this column as for its own.
+fn Assignment.suits(self, costs: [Costs], row: Size, column: Size) -> Bool {
+  costs[row][column] is some(cost) and cost + @prices[column] == @paid(costs, row)
 }
 
 fn Assignment.swap_holders(edit self, first: Size, second: Size) {

@@ -18,17 +18,31 @@ fn sum_of(costs: [Costs], columns: [Size]) -> Int {
 }
 
 fn check_against_every_assignment(costs: [Costs], width: Size) {
-  all = all_assignments(costs)
-  columns = cheapest_assignment(costs, width)
-  expect (columns is none) == all.is_empty()
-  if columns is some(found) {
-    expect all.has(found) and all.all(other => sum_of(costs, found) <= sum_of(costs, other))
-  }
+  first_cheapest = all_assignments(costs).min_by(columns => sum_of(costs, columns))
+  expect cheapest_assignment(costs, width) == first_cheapest
 }
 
 test "a row gives up its best column if that lowers the total" {
   expect cheapest_assignment([[1, 2], [0, 2]], 2) == [1, 0]
   expect cheapest_assignment([[0, 1, none], [none, 0, 1], [0, none, 9]], 3) == [1, 2, 0]
+}
+
+test "in a tie, each row in turn takes the earliest column that it can" {
+  expect cheapest_assignment([[1, 1, 1], [1, 1, 1]], 3) == [0, 1]
+  expect cheapest_assignment([[1, 0], [1, 0]], 2) == [0, 1]
+  expect cheapest_assignment([[1, 0, 9], [9, 0, 1]], 3) == [0, 1]
+}
+
+test "every table of three rows and columns, with costs of 0 and 1, breaks its ties rightly" {
+  set_time_limit(120s)
+  choices: Costs = [none, 0, 1]
+  for number in 0..3.pow(9) {
+    costs = List<Costs>.filled_by(3, row => {
+      Costs.filled_by(3, column => choices[number / 3.pow(3 * row + column) % 3])
+    })
+
+    check_against_every_assignment(costs, 3)
+  }
 }
 
 test "there's no assignment if some rows have too few columns between them" {
