@@ -1,5 +1,6 @@
 // Keeps a caller's items under the keys of their words, and finds those that sound like a query.
 
+import ./positions { PositionsByKey, file_under, lists, positions_under }
 import ./scheme { Encoding, Scheme, Step, share_a_key }
 
 pub type Index<Item: Owned> {
@@ -12,8 +13,6 @@ pub type Index<Item: Owned> {
   claim every entry in @entries { entry.encoding == @scheme.encode(entry.word) }
   claim @truncated_count == @entries.count(entry => entry.encoding.is_truncated)
   claim is_filed(@entries, @positions_by_key)
-
-type PositionsByKey = Map<Text, List<Size>>
 
 pub data Entry<Item: Owned> { word: Text, item: Item, encoding: Encoding }
 
@@ -81,23 +80,6 @@ fn Index.store(edit self, take entry: Entry<Item>) {
   @entries.push(entry)
 }
 
-fn file_under(edit positions_by_key: PositionsByKey, keys: [Text], position: Size) {
-  claim every key: Text, other: Size {
-    lists(positions_by_key, key, other)
-      == (lists(old positions_by_key, key, other) or (other == position and keys.has(key)))
-  }
-
-  for done, new_key in keys {
-    invariant every key: Text, other: Size {
-      lists(positions_by_key, key, other)
-        == (lists(old positions_by_key, key, other)
-          or (other == position and keys[..done].has(key)))
-    }
-
-    positions_by_key.get_or_insert(new_key, []).push(position)
-  }
-}
-
 // Finds the entries whose words share a key with the query.
 pub fn Index.search(self, query: Str) -> Results<Item> {
   claim result.query == @scheme.encode(query)
@@ -143,27 +125,6 @@ fn Index.match_at(self, position: Size, query: Str, wanted: Set<Text>) -> Match<
   Match { position, word: entry.word, item: entry.item, key, query, scheme: @scheme }
 }
 
-fn positions_under(positions_by_key: PositionsByKey, keys: [Text]) -> List<Size> {
-  claim every position: Size {
-    result.has(position) == keys.any(key => lists(positions_by_key, key, position))
-  }
-
-  claim every i in 1..result.size { result[i - 1] < result[i] }
-
-  var positions = List<Size>()
-  for done, key in keys {
-    invariant every position: Size {
-      positions.has(position) == keys[..done].any(each => lists(positions_by_key, each, position))
-    }
-
-    if positions_by_key.get(key) is some(more) { positions.extend(more) }
-  }
-
-  positions.sort()
-  positions.dedup()
-  positions
-}
-
 // Returns true if the limit on readings may have hidden a match.
 pub fn Results.is_truncated(self) -> Bool {
   claim result == (@query.is_truncated or @truncated_entries > 0)
@@ -196,10 +157,6 @@ spec fn is_filed<Item: Owned>(entries: [Entry<Item>], positions_by_key: Position
     lists(positions_by_key, key, position)
       == (position < entries.size and entries[position].encoding.keys.has(key))
   }
-}
-
-spec fn lists(positions_by_key: PositionsByKey, key: Text, position: Size) -> Bool {
-  positions_by_key.get(key) is some(positions) and positions.has(position)
 }
 
 // The match shows a stored entry, and the first of its keys that the query also has.

@@ -1,0 +1,45 @@
+// Lists the positions of an index's entries under their keys.
+
+pub type PositionsByKey = Map<Text, List<Size>>
+
+pub fn file_under(edit positions_by_key: PositionsByKey, keys: [Text], position: Size) {
+  claim every key: Text, other: Size {
+    lists(positions_by_key, key, other)
+      == (lists(old positions_by_key, key, other) or (other == position and keys.has(key)))
+  }
+
+  for done, new_key in keys {
+    invariant every key: Text, other: Size {
+      lists(positions_by_key, key, other)
+        == (lists(old positions_by_key, key, other)
+          or (other == position and keys[..done].has(key)))
+    }
+
+    positions_by_key.get_or_insert(new_key, []).push(position)
+  }
+}
+
+pub fn positions_under(positions_by_key: PositionsByKey, keys: [Text]) -> List<Size> {
+  claim every position: Size {
+    result.has(position) == keys.any(key => lists(positions_by_key, key, position))
+  }
+
+  claim every i in 1..result.size { result[i - 1] < result[i] }
+
+  var positions = List<Size>()
+  for done, key in keys {
+    invariant every position: Size {
+      positions.has(position) == keys[..done].any(each => lists(positions_by_key, each, position))
+    }
+
+    if positions_by_key.get(key) is some(more) { positions.extend(more) }
+  }
+
+  positions.sort()
+  positions.dedup()
+  positions
+}
+
+pub spec fn lists(positions_by_key: PositionsByKey, key: Text, position: Size) -> Bool {
+  positions_by_key.get(key) is some(positions) and positions.has(position)
+}
