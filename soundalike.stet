@@ -3,10 +3,12 @@
 pub module
 
 import ./src/index
+import ./src/name_index
 import ./src/options
 import ./src/rules
 import ./src/scheme
 import ./src/soundex as american_soundex
+import ./src/words
 
 pub type Rule = rules.Rule
 pub type Neighbor = rules.Neighbor
@@ -30,6 +32,10 @@ pub type Entry<Item: Owned> = index.Entry<Item>
 pub type Coverage = index.Coverage
 pub type Results<Item: Owned> = index.Results<Item>
 pub type Match<Item: Owned> = index.Match<Item>
+
+pub type NameIndex<Item: Owned> = name_index.NameIndex<Item>
+pub type NameEntry<Item: Owned> = name_index.NameEntry<Item>
+pub type Word = words.Word
 
 // Returns American Soundex, in which "Robert" and "Rupert" both have the key R163.
 pub fn soundex() -> Scheme { american_soundex.build() }
