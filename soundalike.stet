@@ -35,6 +35,8 @@ pub type Match<Item: Owned> = index.Match<Item>
 
 pub type NameIndex<Item: Owned> = name_index.NameIndex<Item>
 pub type NameEntry<Item: Owned> = name_index.NameEntry<Item>
+pub type NameResults<Item: Owned> = name_index.NameResults<Item>
+pub type NameMatch<Item: Owned> = name_index.NameMatch<Item>
 pub type Word = words.Word
 
 // Returns American Soundex, in which "Robert" and "Rupert" both have the key R163.

@@ -40,6 +40,11 @@ pub fn positions_under(positions_by_key: PositionsByKey, keys: [Text]) -> List<S
   positions
 }
 
+// Returns how many positions `positions_under` would go through, without going through them.
+pub fn count_under(positions_by_key: PositionsByKey, keys: [Text]) -> Int {
+  keys.sum(key => if positions_by_key.get(key) is some(positions) { positions.size } else { 0 })
+}
+
 pub spec fn lists(positions_by_key: PositionsByKey, key: Text, position: Size) -> Bool {
   positions_by_key.get(key) is some(positions) and positions.has(position)
 }

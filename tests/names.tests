@@ -4,6 +4,30 @@ fn c_as_k_or_s(options: Options = Options {}) -> Scheme {
   Scheme.new([Rule { letters: "c", readings: ["K", "S"] }], options)
 }
 
+// Each name's item is its position.
+fn index_of(take scheme: Scheme, names: [Str]) -> NameIndex<Int> {
+  var index = NameIndex<Int>.new(scheme)
+  for position, name in names { _ = index.add(name, position) }
+  index
+}
+
+fn directory() -> NameIndex<Int> {
+  index_of(soundex(), [
+    "Sandy Jones",
+    "Smyth, John",
+    "John Paul Smith",
+    "Smith, John",
+    "John Smith",
+    "John Sanders",
+    "Jane Smith-Lee",
+  ])
+}
+
+// Returns each match's name and distance.
+fn found(index: NameIndex<Int>, query: Str) -> List<Text> {
+  index.search(query).matches.map(hit => "{hit.name} {hit.distance}")
+}
+
 test "a name is stored even if it has no words" {
   var index = NameIndex<Text>.new(soundex())
   expect index.add("Pat O’Brien", "pat") == :complete
@@ -17,4 +41,54 @@ test "adding says truncated if any one word has more readings than the limit" {
   var index = NameIndex<Int>.new(c_as_k_or_s(Options { max_readings: 2 }))
   expect index.add("Cal Cox", 0) == :complete
   expect index.add(each("Cecil Fox", "Fox, Cecil"), 1) == :truncated
+}
+
+test "the closest come first, then those with fewer words over, then those in order" {
+  index = directory()
+  expect found(index, "john smith")
+    == ["John Smith 0", "Smith, John 0", "John Paul Smith 0", "Smyth, John 1", "Jane Smith-Lee 3"]
+  expect index.search("john smith").matches.map(hit => hit.item) == [4, 3, 2, 1, 6]
+  expect found(index, each("John John", "", "? 3")) == []
+}
+
+test "one word finds every name that has it, and a full tie goes to the one added first" {
+  expect found(directory(), each("Smith", "Smith Иван")) == [
+    "Smith, John 0",
+    "John Smith 0",
+    "John Paul Smith 0",
+    "Jane Smith-Lee 0",
+    "Smyth, John 1",
+    "Sandy Jones 4",
+  ]
+}
+
+test "a stored word with no keys isn't left over" {
+  index = index_of(soundex(), ["Ann Lee", "Ann Иван 3", "Ann"])
+  expect found(index, "Ann") == ["Ann Иван 3 0", "Ann 0", "Ann Lee 0"]
+}
+
+test "a name that's stored twice is found twice" {
+  expect found(index_of(soundex(), ["Jon Jon", "Jon Jon"]), "Jon") == ["Jon Jon 0", "Jon Jon 0"]
+}
+
+test "words are never joined or split" {
+  index = index_of(soundex(), ["van Deusen", "Vandeusen"])
+  expect found(index, "Vandeusen") == ["Vandeusen 0"]
+  expect found(index, "van Deusen") == ["van Deusen 0"]
+}
+
+test "a distance counts accents if they're kept, and letters that are skipped" {
+  keep_accents = each(false, true)
+  scheme = Scheme.new(soundex().rules, Options { ..soundex().options, keep_accents })
+  expect found(index_of(scheme, ["Müller"]), "MULLER2")
+    == [if keep_accents { "Müller 2" } else { "Müller 1" }]
+}
+
+test "results say when a stored word or one of the query's was truncated" {
+  var index = index_of(c_as_k_or_s(Options { max_readings: 2 }), ["Cal Cox"])
+  expect found(index, "Kox") == ["Cal Cox 1"] and not index.search("Kox").is_truncated()
+  expect index.search("Kox Cecil").is_truncated()
+
+  expect index.add("Cecil Fox", 1) == :truncated
+  expect found(index, "Kox") == ["Cal Cox 1"] and index.search(each("Kox", "")).is_truncated()
 }
