@@ -5,6 +5,7 @@ pub module
 import ./src/index
 import ./src/name_index
 import ./src/options
+import ./src/pairing
 import ./src/rules
 import ./src/scheme
 import ./src/soundex as american_soundex
@@ -38,6 +39,7 @@ pub type NameEntry<Item: Owned> = name_index.NameEntry<Item>
 pub type NameResults<Item: Owned> = name_index.NameResults<Item>
 pub type NameMatch<Item: Owned> = name_index.NameMatch<Item>
 pub type Word = words.Word
+pub type WordPair = pairing.WordPair
 
 // Returns American Soundex, in which "Robert" and "Rupert" both have the key R163.
 pub fn soundex() -> Scheme { american_soundex.build() }

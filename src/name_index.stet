@@ -2,7 +2,7 @@
 // query, closest first.
 
 import ./index { Coverage }
-import ./pairing { Pairing, Query }
+import ./pairing { Pairing, Query, WordPair }
 import ./positions { PositionsByKey, count_under, file_under, positions_under }
 import ./scheme { Scheme }
 import ./words { Word, words_of }
@@ -21,6 +21,8 @@ pub data NameEntry<Item: Owned> { name: Text, item: Item, words: List<Word> }
 pub data NameResults<Item: Owned> {
   // Each entry comes once, closest first.
   matches: List<NameMatch<Item>>,
+  // The number of entries that match, including any that weren't asked for.
+  total: Size,
   // The words of the query that have keys.
   query: List<Word>,
   // The number of names in the whole index with a word that has more readings than the limit.
@@ -33,6 +35,8 @@ pub data NameMatch<Item: Owned> {
   name: Str,
   item: read Item,
   distance: Size,
+  // There's one for each word of the query, in order.
+  pairs: List<WordPair>,
 }
 
 // An entry that matches, and what decides its place in the results.
@@ -62,14 +66,19 @@ fn coverage_of(words: [Word]) -> Coverage {
 fn any_truncated(words: [Word]) -> Bool { words.any(word => word.encoding.is_truncated) }
 
 // Finds the entries whose names have a different word for each word of the query, that it shares a
-// key with.
-pub fn NameIndex.search(self, query: Str) -> NameResults<Item> {
+// key with. With `best`, it returns only that many of the closest.
+pub fn NameIndex.search(self, query: Str, best: Size? = none) -> NameResults<Item> {
   from self
 
   wanted = Query.new(words_of(@scheme, query))
   hits = @ranked_hits(wanted)
-  matches = hits.map(hit => @match_of(hit))
-  NameResults { matches, query: wanted.words, truncated_entries: @truncated_count }
+  matches = hits.first_items(best else hits.size).map(hit => @match_of(hit, wanted))
+  NameResults {
+    matches,
+    total: hits.size,
+    query: wanted.words,
+    truncated_entries: @truncated_count,
+  }
 }
 
 fn NameIndex.ranked_hits(self, query: Query) -> List<Hit> {
@@ -92,7 +101,7 @@ fn NameIndex.hit_at(self, position: Size, query: Query) -> Hit? {
   Hit { position, pairing, left_over: stored.size - query.words.size, is_reordered }
 }
 
-fn NameIndex.match_of(self, hit: Hit) -> NameMatch<Item> {
+fn NameIndex.match_of(self, hit: Hit, query: Query) -> NameMatch<Item> {
   from self
 
   entry = @entries[hit.position]
@@ -101,6 +110,7 @@ fn NameIndex.match_of(self, hit: Hit) -> NameMatch<Item> {
     name: entry.name,
     item: entry.item,
     distance: hit.pairing.distance,
+    pairs: query.pairs(entry.words, hit.pairing.partners, @scheme),
   }
 }
 

@@ -2,6 +2,7 @@
 
 import ./assignment { cheapest_assignment }
 import ./distance { edit_distance }
+import ./scheme { Scheme, Step }
 import ./words { Word }
 
 // A word may have very many keys, so each word's are also kept as a set.
@@ -12,6 +13,17 @@ pub data Pairing {
   partners: List<Size>,
   // The sum of the pairs' distances.
   distance: Size,
+}
+
+// A word of the query and its partner, both as they were written.
+pub type WordPair {
+  pub readonly query_word: Text,
+  pub readonly word: Str,
+  // The partner's place in its entry's `words`.
+  pub readonly position: Size,
+  // The first of the partner's keys that the query's word also has.
+  pub readonly key: Str,
+  scheme: read Scheme,
 }
 
 pub fn Query.new(take words: List<Word>) -> Query {
@@ -38,8 +50,18 @@ pub fn Query.pair_with(self, stored: [Word]) -> Pairing? {
   Pairing { partners, distance }
 }
 
+pub fn Query.pairs(self, stored: [Word], partners: [Size], scheme: Scheme) -> List<WordPair> {
+  from stored, scheme
+
+  List.filled_by(@words.size, at => {
+    position = partners[at]
+    key = @shared_key(at, stored[position]) else panic("partners share a key")
+    WordPair { query_word: @words[at].text, word: stored[position].text, position, key, scheme }
+  })
+}
+
 // Returns the first of a stored word's keys that the query's word at this place also has.
-pub fn Query.shared_key(self, at: Size, word: Word) -> Str? {
+fn Query.shared_key(self, at: Size, word: Word) -> Str? {
   from word
 
   try word.encoding.keys.first_where(key => @key_sets[at].has(key))
@@ -49,4 +71,14 @@ pub fn Query.shared_key(self, at: Size, word: Word) -> Str? {
 fn Query.distance_to(self, at: Size, word: Word) -> Size? {
   if @shared_key(at, word) is none { return none }
   edit_distance(@words[at].letters, word.letters)
+}
+
+// Returns the rules that gave the stored word the shared key.
+pub fn WordPair.trace(self) -> List<Step> { @trace_of(@word) }
+
+// Returns the rules that gave the query's word the shared key.
+pub fn WordPair.query_trace(self) -> List<Step> { @trace_of(@query_word) }
+
+fn WordPair.trace_of(self, word: Str) -> List<Step> {
+  @scheme.trace(word, @key) else panic("both words of a pair have its key")
 }

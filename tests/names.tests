@@ -28,6 +28,12 @@ fn found(index: NameIndex<Int>, query: Str) -> List<Text> {
   index.search(query).matches.map(hit => "{hit.name} {hit.distance}")
 }
 
+// Returns the pairs of the only match.
+fn pairs(index: NameIndex<Int>, query: Str) -> List<Text> {
+  [hit] = index.search(query).matches else panic("there should be one match")
+  hit.pairs.map(pair => "{pair.query_word}={pair.word} {pair.key}")
+}
+
 test "a name is stored even if it has no words" {
   var index = NameIndex<Text>.new(soundex())
   expect index.add("Pat O’Brien", "pat") == :complete
@@ -62,6 +68,17 @@ test "one word finds every name that has it, and a full tie goes to the one adde
   ]
 }
 
+test "the best few are the first of the full order, and the total counts them all" {
+  index = directory()
+  expect index.search("Smith", best: 2).matches.map(hit => hit.name)
+    == ["Smith, John", "John Smith"]
+
+  best = each(0, 2, 6, 7)
+  results = index.search("Smith", best)
+  expect results.matches.map(hit => copy hit.item) == [3, 4, 2, 6, 1, 0].first_items(best)
+  expect results.total == 6 and not results.is_truncated()
+}
+
 test "a stored word with no keys isn't left over" {
   index = index_of(soundex(), ["Ann Lee", "Ann Иван 3", "Ann"])
   expect found(index, "Ann") == ["Ann Иван 3 0", "Ann 0", "Ann Lee 0"]
@@ -91,4 +108,60 @@ test "results say when a stored word or one of the query's was truncated" {
 
   expect index.add("Cecil Fox", 1) == :truncated
   expect found(index, "Kox") == ["Cal Cox 1"] and index.search(each("Kox", "")).is_truncated()
+}
+
+test "a match shows the pairing with the least total" {
+  index = index_of(soundex(), ["John Jan"])
+  expect found(index, each("Jon John", "Jon")) == ["John Jan 1"]
+  expect pairs(index, "Jon John") == ["Jon=Jan J500", "John=John J500"]
+  expect pairs(index, "Jon") == ["Jon=John J500"]
+}
+
+test "a word with two readings leaves the partner that another word needs" {
+  index = index_of(c_as_k_or_s(), ["Kit Sit"])
+  expect found(index, "Cit Kit") == ["Kit Sit 1"] and found(index, "Kit Kit") == []
+  expect pairs(index, "Cit Kit") == ["Cit=Sit SIT", "Kit=Kit KIT"]
+
+  pair = index.search("Cit Kit").matches[0].pairs[0]
+  expect "{pair.query_trace()}" == "[c→S (rule 0), i→I (no rule), t→T (no rule)]"
+  expect "{pair.trace()}" == "[s→S (no rule), i→I (no rule), t→T (no rule)]"
+}
+
+test "of several shared keys, a pair shows the stored word's first" {
+  scheme = Scheme.new([
+    Rule { letters: "c", readings: ["S", "K", "X"] },
+    Rule { letters: "q", readings: ["X", "K"] },
+  ])
+
+  expect pairs(index_of(scheme, ["c"]), "q") == ["q=c K"]
+  expect pairs(index_of(scheme, ["q"]), "c") == ["c=q X"]
+}
+
+test "a word in the middle of a name has an edge" {
+  scheme = Scheme.new([Rule { letters: "e", followed_by: [:edge], readings: [""] }])
+  index = index_of(scheme, ["Grace Lane"])
+  expect found(index, "Grac") == ["Grace Lane 1"] and pairs(index, "Grac") == ["Grac=Grace GRAC"]
+}
+
+test "a pair shows its words as written, though a distance ignores how" {
+  index = index_of(soundex(), ["Pat O’Brien", "J.R.Müller", "Иван 3"])
+  expect found(index, "obrien") == ["Pat O’Brien 0"] and found(index, "Brien") == []
+  expect pairs(index, "obrien") == ["obrien=O’Brien O165"]
+  expect found(index, "muller r") == ["J.R.Müller 0"]
+  expect pairs(index, "muller r") == ["muller=Müller M460", "r=R R000"]
+}
+
+test "thirty words that sound alike are paired in order" {
+  name = "Jon ".repeat(30)
+  index = index_of(soundex(), [name])
+  expect found(index, "John ".repeat(30)) == ["{name} 30"]
+  expect index.search("John ".repeat(30)).matches[0].pairs.map(pair => pair.position)
+    == List.filled_by(30, at => at)
+  expect found(index, "John ".repeat(31)) == []
+}
+
+test "a tie in order goes by the pairing that's shown" {
+  // The first name could also be paired in order, with its last two words.
+  index = index_of(soundex(), ["Lee Ann Lee", "Ann Lee Bo"])
+  expect found(index, "Ann Lee") == ["Ann Lee Bo 0", "Lee Ann Lee 0"]
 }
