@@ -1,7 +1,9 @@
 // Compares the package with a slow model of the spec, on random tables.
 
-import soundalike { Coverage, Encoding, FiredRule, Index, Neighbor, Options, Rule, Scheme, Step }
-import ./random_inputs { Inputs, alphabets, capital_of }
+import soundalike {
+  Coverage, Encoding, FiredRule, Index, NameIndex, Neighbor, Options, Rule, Scheme, Step,
+}
+import ./random_inputs { Inputs, Name, alphabets, capital_of }
 
 fn joined(chars: [Char]) -> Text { chars.map(char => "{char}").join("") }
 
@@ -167,4 +169,106 @@ fn check_searches(take inputs: Inputs) {
 test "searching and comparing agree with a look at every word" (seed: u64) {
   set_time_limit(120s)
   for alphabet in alphabets { check_searches(Inputs.new(seed, alphabet)) }
+}
+
+data ModelWord { typed: Text, letters: List<Char>, readings: List<List<Part>>, encoding: Encoding }
+
+fn model_words(rules: [Rule], options: Options, name: Name) -> List<ModelWord> {
+  words = name.words.map(word => {
+    readings = model_readings(rules, options, word.letters)
+    encoding = model_encoding(readings, options)
+    ModelWord { typed: word.typed, letters: word.letters, readings, encoding }
+  })
+
+  words.filter(word => not word.encoding.keys.is_empty())
+}
+
+fn model_distance(from: [Char], to: [Char]) -> Int {
+  if from.is_empty() or to.is_empty() { return from.size + to.size }
+  if from[0] == to[0] { return model_distance(from[1..], to[1..]) }
+
+  inserted_or_deleted = min(model_distance(from, to[1..]), model_distance(from[1..], to))
+  1 + min(inserted_or_deleted, model_distance(from[1..], to[1..]))
+}
+
+fn model_shared_key(heard: ModelWord, stored: ModelWord) -> Text? {
+  try stored.encoding.keys.first_where(key => heard.encoding.keys.has(key))
+}
+
+// Lists every pairing, as its distance and each query word's partner.
+fn model_pairings(query: [ModelWord], stored: [ModelWord]) -> List<(Int, List<Int>)> {
+  heard = query.first() else return [(0, [])]
+  var pairings = List<(Int, List<Int>)>()
+  for (distance, partners) in model_pairings(query[1..], stored) {
+    for partner, word in stored {
+      if partners.has(partner) or model_shared_key(heard, word) is none { continue }
+      pairings.push((distance + model_distance(heard.letters, word.letters), [partner] + partners))
+    }
+  }
+
+  pairings
+}
+
+data ModelMatch { item: Int, distance: Int, partners: List<Int> }
+
+fn model_matches(query: [ModelWord], names: [List<ModelWord>]) -> List<ModelMatch> {
+  if query.is_empty() { return [] }
+
+  var matches = List<ModelMatch>()
+  for item, stored in names {
+    (distance, partners) = model_pairings(query, stored).sorted().first() else continue
+    matches.push(ModelMatch { item, distance, partners })
+  }
+
+  // These are stable, so the last one matters most.
+  matches.sort_by(hit => hit.partners != hit.partners.sorted())
+  matches.sort_by(hit => names[hit.item].size)
+  matches.sort_by(hit => hit.distance)
+  matches
+}
+
+fn check_name_searches(take inputs: Inputs) {
+  rules = inputs.rules()
+  options = inputs.options
+  vocabulary = List.filled_by(5, _ => inputs.name_word(3))
+  names = List.filled_by(6, _ => inputs.name(vocabulary, 5))
+  stored = names.map(name => model_words(rules, options, name))
+
+  var index = NameIndex<Int>.new(Scheme.new(rules, options))
+  for item, name in names {
+    coverage = index.add(name.typed, item)
+    expect (coverage == :truncated) == stored[item].any(word => word.encoding.is_truncated)
+    expect (coverage == :no_keys) == stored[item].is_empty()
+  }
+
+  for best in 0..4 {
+    query = inputs.name(vocabulary, 3)
+    heard = model_words(rules, options, query)
+    expected = model_matches(heard, stored)
+    is_truncated = ([heard] + stored).any(words => words.any(word => word.encoding.is_truncated))
+
+    few = index.search(query.typed, best)
+    expect few.matches.map(hit => copy hit.item) == expected.first_items(best).map(hit => hit.item)
+    expect few.total == expected.size and few.is_truncated() == is_truncated
+
+    matches = index.search(query.typed).matches
+    expect matches.size == expected.size
+    for rank, hit in matches {
+      partners = hit.pairs.map(pair => Int(pair.position))
+      expect ModelMatch { item: hit.item, distance: hit.distance, partners } == expected[rank]
+      expect hit.name == names[hit.item].typed
+      for at, pair in hit.pairs {
+        partner = stored[hit.item][pair.position]
+        expect pair.query_word == heard[at].typed and pair.word == partner.typed
+        expect model_shared_key(heard[at], partner) == "{pair.key}"
+        expect pair.trace() == model_trace(partner.readings, options, pair.key)
+        expect pair.query_trace() == model_trace(heard[at].readings, options, pair.key)
+      }
+    }
+  }
+}
+
+test "a name search agrees with a look at every pairing of every name" (seed: u64) {
+  set_time_limit(120s)
+  for alphabet in alphabets { check_name_searches(Inputs.new(seed, alphabet)) }
 }

@@ -54,6 +54,11 @@ pub fn capital_of(small: Char) -> Char {
 // What a caller passes, and the letters that rules should see in it.
 pub data Word { typed: Text, letters: List<Char> }
 
+pub data Name { typed: Text, words: List<Word> }
+
+// These include every one that's in an alphabet's punctuation.
+const dividers: List<Text> = [" ", "\t", "\u{a0}", "-", "—", ".", "/", ":", ", ", " & "]
+
 pub type Inputs { rng: random.Rng, alphabet: Alphabet, pub readonly options: Options }
 
 pub fn Inputs.new(seed: u64, take alphabet: Alphabet) -> Inputs {
@@ -86,6 +91,26 @@ pub fn Inputs.word(edit self, longest: Int) -> Word {
   }
 
   Word { typed, letters }
+}
+
+// Returns a word that a name index won't divide.
+pub fn Inputs.name_word(edit self, longest: Int) -> Word {
+  var word = @word(longest)
+  for divider in dividers { word.typed = word.typed.replace(divider, "") }
+  word
+}
+
+// Makes a name from a few of these words.
+pub fn Inputs.name(edit self, words: [Word], most: Int) -> Name {
+  var name = Name { typed: "", words: [] }
+  for _ in 0..@rng.below(most + 1) {
+    word = words[@rng.below(words.size)]
+    if not name.words.is_empty() { name.typed.add(dividers[@rng.below(dividers.size)]) }
+    name.typed.add(word.typed)
+    name.words.push(word)
+  }
+
+  name
 }
 
 pub fn Inputs.rules(edit self) -> List<Rule> {
