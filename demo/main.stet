@@ -1,17 +1,17 @@
-// Looks up a name that was only heard, first with Soundex and then with a table of its own. The
-// name can be given as an argument.
+// Looks up a name that was only heard, first with Soundex and then with a table of its own. Any of
+// the name's words can be given as arguments.
 
-import soundalike { Index, Options, Rule, Scheme, Step, soundex }
+import soundalike { NameIndex, Options, Rule, Scheme, Step, soundex }
 
 data Colleague { name: Text, extension: Int }
 
 const staff: List<Colleague> = [
-  Colleague { name: "Catherine", extension: 201 },
-  Colleague { name: "Kathryn", extension: 202 },
-  Colleague { name: "Christopher", extension: 203 },
-  Colleague { name: "Charlotte", extension: 204 },
-  Colleague { name: "Geoffrey", extension: 205 },
-  Colleague { name: "Philippa", extension: 206 },
+  Colleague { name: "Catherine Smith", extension: 201 },
+  Colleague { name: "Kathryn Smyth-Lee", extension: 202 },
+  Colleague { name: "Christopher Jones", extension: 203 },
+  Colleague { name: "Charlotte O’Brien", extension: 204 },
+  Colleague { name: "Geoffrey Schmidt", extension: 205 },
+  Colleague { name: "Philippa Jones", extension: 206 },
 ]
 
 // Letters that have no rule here, such as r and n, stand for themselves.
@@ -32,7 +32,7 @@ fn english() -> Scheme {
 }
 
 fn look_up(title: Str, take scheme: Scheme, query: Str) {
-  var directory = Index<Colleague>.new(scheme)
+  var directory = NameIndex<Colleague>.new(scheme)
   for colleague in staff {
     if directory.add(colleague.name, colleague) != :complete {
       Log.line("{colleague.name} may be hard to find")
@@ -40,13 +40,17 @@ fn look_up(title: Str, take scheme: Scheme, query: Str) {
   }
 
   results = directory.search(query)
-  Console.print("{title}: {query} is read as {results.query.keys.join(" or ")}")
+  keys = results.query.map(word => word.encoding.keys.join(" or "))
+  Console.print("{title}: {query} is read as {keys.join(", then ")}")
   if results.is_truncated() { Console.print("  Some readings were left out.") }
   if results.matches.is_empty() { Console.print("  Nobody sounds like that.") }
   for found in results.matches {
-    Console.print("  {found.word}, extension {found.item.extension}, shares {found.key}")
-    Console.print("    stored: {shown(found.trace())}")
-    Console.print("    query:  {shown(found.query_trace())}")
+    Console.print("  {found.name}, extension {found.item.extension}, distance {found.distance}")
+    for pair in found.pairs {
+      Console.print("    {pair.word} shares {pair.key} with {pair.query_word}")
+      Console.print("      stored: {shown(pair.trace())}")
+      Console.print("      query:  {shown(pair.query_trace())}")
+    }
   }
 }
 
