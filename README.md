@@ -1,5 +1,5 @@
 # soundalike
-A Stet package for finding a word that someone has only heard. It turns words into pronunciation keys, with Soundex or with your own rules, and finds the stored items whose words share a key with a query.
+A Stet package for finding a word that someone has only heard. It turns words into pronunciation keys, with Soundex or with your own rules, and finds the stored items whose words share a key with a query. It also finds a full name by any of its words, closest first.
 
 Add it with `stet add DIR sound/soundalike`, where DIR is this folder.
 
@@ -22,7 +22,40 @@ Robert has id 0 and key R163
 Rupert has id 2 and key R163
 ```
 
-demo/main.stet is a longer example. `stet build demo/main.stet -o tmp/demo` builds it, and `tmp/demo Jeffery` looks up a name.
+demo/main.stet is a longer example. `stet build demo/main.stet -o tmp/demo` builds it, and `tmp/demo Jeffery Smith` looks up a name.
+
+## Full names
+An `Index` reads a whole text as one word. For names of several words, use a `NameIndex`.
+
+```stet
+import sound/soundalike { NameIndex, soundex }
+
+fn main() {
+  var people = NameIndex<Int>.new(soundex())
+  for id, name in ["Smyth, John", "John Paul Smith", "John Sanders", "Jane Smith-Lee"] {
+    if people.add(name, id) != :complete { Log.line("{name} may be hard to find") }
+  }
+
+  results = people.search("john smith", best: 2)
+  if results.is_truncated() { Log.line("there may be more matches") }
+  Console.print("The best {results.matches.size} of {results.total}:")
+  for found in results.matches {
+    pairs = found.pairs.map(pair => "{pair.query_word} is {pair.word}").join(", ")
+    Console.print("{found.name} has id {found.item} and distance {found.distance}: {pairs}")
+  }
+}
+```
+```text
+The best 2 of 3:
+John Paul Smith has id 1 and distance 0: john is John, smith is Smith
+Smyth, John has id 0 and distance 1: john is John, smith is Smyth
+```
+
+- **Words.** A name or a query is divided at white space, at dashes and at `, . ; : / & ( )`. Each word is encoded alone, and one with no keys is ignored.
+- **Matching.** Each word of the query needs a different word of the name that it shares a key with, in any order. The name may have words left over. A query with no words finds nothing.
+- **Distance.** A pair's distance is the fewest insertions, deletions and replacements of one letter that turn one word into the other. Case and punctuation don't count, and accents only do with `keep_accents`. A match uses the pairing with the least total. In a tie, the query's first word takes the earliest stored word that it can, then the second, and so on.
+- **Order.** The least distance comes first. Ties go to the name with fewer words left over, then to one whose pairing keeps the query's order, then to the one added first.
+- **Words are never joined or split.** So here "Vandeusen" doesn't find "van Deusen", and "Brien" doesn't find "O’Brien".
 
 ## Your own rules
 ```stet
@@ -48,7 +81,7 @@ true
 [ch→K (rule 2), r→R (no rule), i→I (no rule), s→S (no rule)]
 ```
 
-A word is read from left to right, without regard to case, spaces or punctuation. At each place the rule with the most `letters` that applies wins, and the earliest wins a tie. Context doesn't add to a rule's length, so put a special case before the general one. Rules are numbered from 0.
+A word is read from left to right, without regard to case, spaces or punctuation. At each place the rule with the most `letters` that applies wins, and the earliest wins a tie. Context doesn't add to a rule's length, so put a special case before the general one. A rule that an earlier one hides is legal, and never fires. So to extend Soundex, put your own rules in front of its rules, as in `Scheme.new(my_rules + soundex().rules, soundex().options)`. Rules are numbered from 0.
 
 - **Readings.** Each character of a reading is one sound class. `""` is silent. `"-"` is silent too, but keeps the sounds on either side from merging.
 - **Context.** `preceded_by` and `followed_by` list one neighbor for each place, in the order of the word: `:one_of("ei")`, `:none_of("ei")`, `:any_letter` or `:edge`. An edge also satisfies `:none_of`. So `followed_by: [:one_of("e"), :edge]` means "before a final e".
@@ -73,8 +106,13 @@ A word is read from left to right, without regard to case, spaces or punctuation
 | `index.add(word, item)` | `:complete`, `:truncated` or `:no_keys`. The item is stored in any case, in `index.entries`. |
 | `index.search(query)` | The `matches` in the order that they were added, and `is_truncated()`, which says that the query or some stored word has more readings than the limit. |
 | `found.trace()`, `found.query_trace()` | How a match's word, and the query, got the shared `key`. |
+| `names.add(name, item)` | For a `NameIndex`: `:no_keys` if the name has no words, `:truncated` if any word is, and otherwise `:complete`. The item is stored in any case, in `names.entries`. |
+| `names.search(query)`, `names.search(query, best: n)` | The `matches`, closest first, or only the first n. Also their `total`, and `is_truncated()`, which says that a word of the query or of any stored name has more readings than the limit. Each match has its `item`, `name`, `distance` and `pairs`. |
+| `pair.trace()`, `pair.query_trace()` | There's a pair for each word of the query, in order. These say how the stored `word`, and the `query_word`, got the shared `key`. |
 
 An index lives in memory and only grows. With Soundex, adding a million words took under a second, and a search of them that found 600 took 70 microseconds. The work for one word grows with its length times the readings that are tried. Only the rules whose letters it holds are tried, so a table can be a whole dictionary: with 130,000 rules, a million words took two seconds.
+
+A name search only looks at the names that have a partner for the query's rarest word. With Soundex, adding a million names of three words took two seconds and under a gigabyte. A search for a full name then took a quarter of a millisecond, one that found 1,000 took a millisecond, and one that found them all took under half a second. Asking for the best few still ranks every match. Pairing 30 words with 30 that all sound alike took a tenth of a millisecond, and 1,000 with 1,000 took half a second. For one name, the time is at worst its words times the square of the query's, and a pair's distance takes the product of the two words' lengths.
 
 ## What's proved
 - **Your rules.** A scheme has the rules and options that you gave it. `Scheme.new` fails exactly when a rule has one of the mistakes above.
