@@ -5,6 +5,8 @@
 // those rows can then be cheaper. The time is at most rows × rows × columns, where trying every
 // assignment would take years for 30 words that sound alike.
 
+part assignment_proof
+
 // A row's cost for each column, which is none if it can't have that one.
 pub type Costs = List<Size?>
 
@@ -15,6 +17,11 @@ type Assignment {
   holders: List<Size?>,
   prices: List<Int>,
 }
+  claim @holders.size == @prices.size
+  claim every row, column in @columns { column < @holders.size and @holders[column] == row }
+  claim every column, holder in @holders {
+    if holder is some(row) { row < @columns.size and @columns[row] == column }
+  }
 
 // A way to fill a column: `row` moves there, another takes its place, and so on back to the new
 // row. `cost` is what the new row pays, plus how much more the others do.
@@ -28,28 +35,89 @@ data Search { routes: List<Route?>, end: Size }
 pub fn cheapest_assignment(costs: [Costs], width: Size) -> List<Size>? {
   require every row in costs { row.size == width }
 
+  claim if result is some(columns) { is_assignment(costs, columns) }
+  claim every other: List<Size> {
+    if is_assignment(costs, other) {
+      result is some(columns) and total_cost(costs, columns) <= total_cost(costs, other)
+    }
+  }
+
   var assignment = Assignment {
     columns: [],
     holders: List.filled(width, none),
     prices: List.filled(width, 0),
   }
 
-  for _ in costs {
+  for row in 0..costs.size {
+    invariant assignment.columns.size == row and assignment.is_balanced(costs)
+
     search = try assignment.search(costs)
+    spec before = assignment
     assignment.raise_prices(search)
-    assignment.add_row(search)
+    proof raising_opens_the_route(before, assignment, costs, search)
+    assignment.add_row(costs, search)
   }
 
-  for row in 0..costs.size { assignment.move_earlier(costs, row) }
+  for row in 0..costs.size {
+    invariant assignment.columns.size == costs.size and assignment.is_balanced(costs)
+
+    assignment.move_earlier(costs, row)
+  }
+
+  prove every other: List<Size> {
+    if is_assignment(costs, other) {
+      total_cost(costs, assignment.columns) <= total_cost(costs, other)
+    }
+  } by {
+    none_is_cheaper(assignment, costs, other)
+  }
+
   assignment.columns
 }
 
 // Looks for a way to make room for the next row, by Dijkstra's algorithm.
 fn Assignment.search(self, costs: [Costs]) -> Search? {
+  proved require @is_balanced(costs) and @columns.size < costs.size
+
+  claim if result is some(found) { @is_shortest(costs, found) }
+  claim every other: List<Size> {
+    if result is none { not is_assignment(costs, other) }
+  }
+
   var routes = List<Route?>.filled(@prices.size, none), is_passed = List.filled(@prices.size, false)
   @extend_routes(edit routes, costs, @columns.size, 0)
+  spec var level = 0
   loop {
-    nearest = try @nearest(routes, is_passed)
+    invariant routes.size == @prices.size and is_passed.size == @prices.size
+    invariant @is_explored(costs, routes, @columns.size)
+    invariant every column in 0..@prices.size {
+      if is_passed[column] {
+        is_within(routes, column, level)
+          and @holders[column] is some(row)
+          and @is_explored(costs, routes, row)
+      } else if routes[column] is some(route) {
+        route.cost >= level
+      } else {
+        true
+      }
+    }
+
+    invariant every column, found in routes {
+      if found is some(route) {
+        @is_route(costs, routes, column, route)
+          and (route.row == @columns.size or is_passed[@columns[route.row]])
+      }
+    }
+
+    nearest = @nearest(routes, is_passed) else {
+      prove every other: List<Size> { not is_assignment(costs, other) } by {
+        too_few_columns(self, costs, is_passed, other)
+      }
+
+      return none
+    }
+
+    spec level = cost_of(routes, nearest)
     holder = @holders[nearest] else return Search { routes, end: nearest }
     is_passed[nearest] = true
     @extend_routes(
@@ -63,7 +131,19 @@ fn Assignment.search(self, costs: [Costs]) -> Search? {
 
 // Tries moving a row to each of its columns, on a route that costs `so_far` without it.
 fn Assignment.extend_routes(self, edit routes: [Route?], costs: [Costs], row: Size, so_far: Int) {
+  proved require has_width(costs, @prices.size) and row < costs.size and routes.size == @prices.size
+
+  claim every column in 0..routes.size {
+    @is_extended(costs, row, so_far, column, (old routes)[column], routes[column])
+  }
+
   for column, own_cost in costs[row] {
+    invariant every done in 0..column {
+      @is_extended(costs, row, so_far, done, (old routes)[done], routes[done])
+    }
+
+    invariant every left in column..routes.size { routes[left] == (old routes)[left] }
+
     cost = so_far + (own_cost else continue) + @prices[column]
     if routes[column] is some(known) and known.cost <= cost { continue }
     routes[column] = Route { row, cost }
@@ -73,8 +153,31 @@ fn Assignment.extend_routes(self, edit routes: [Route?], costs: [Costs], row: Si
 // Returns the cheapest column to reach, of those that haven't been passed. A free one wins a tie,
 // since it ends the search.
 fn Assignment.nearest(self, routes: [Route?], is_passed: [Bool]) -> Size? {
+  claim if result is some(at) {
+    at < routes.size and routes[at] is not none and not is_passed[at]
+  }
+
+  claim every column, found in routes {
+    if found is some(route) and not is_passed[column] {
+      result is some(at) and cost_of(routes, at) <= route.cost
+    }
+  }
+
   var nearest: Size? = none, least = (0, false)
   for column, found in routes {
+    invariant if nearest is some(at) {
+      at < column
+        and routes[at] is not none
+        and not is_passed[at]
+        and least.0 == cost_of(routes, at)
+    }
+
+    invariant every done in 0..column {
+      if routes[done] is some(route) and not is_passed[done] {
+        nearest is not none and least.0 <= route.cost
+      }
+    }
+
     rank = ((found else continue).cost, @holders[column] is not none)
     if not is_passed[column] and (nearest is none or rank < least) {
       nearest = column
@@ -87,16 +190,32 @@ fn Assignment.nearest(self, routes: [Route?], is_passed: [Bool]) -> Size? {
 
 // Afterward, no move on the route to the search's end makes a row pay more than it has to.
 fn Assignment.raise_prices(edit self, search: Search) {
+  proved require search.routes.size == @prices.size
+
+  claim @columns == old @columns and @holders == old @holders
+  claim every column, price in @prices { price == (old @prices)[column] + rise(search, column) }
+
   level = route_to(search.routes, search.end).cost
   for column, found in search.routes {
+    invariant @prices.size == search.routes.size
+    invariant every at, price in @prices {
+      price == (old @prices)[at] + if at < column { rise(search, at) } else { 0 }
+    }
+
     if found is some(route) and route.cost < level { @prices[column] += level - route.cost }
   }
 }
 
 // Makes the moves on the route to the search's end, last first.
-fn Assignment.add_row(edit self, search: Search) {
+fn Assignment.add_row(edit self, costs: [Costs], search: Search) {
+  proved require @is_ready(costs, search, search.end)
+
+  claim @is_balanced(costs) and @columns.size == old @columns.size + 1
+
   var free = search.end
   loop {
+    invariant @is_ready(costs, search, free) and @columns.size == old @columns.size
+
     row = route_to(search.routes, free).row
     if row == @columns.size { break }
     vacated = @columns[row]
@@ -110,13 +229,18 @@ fn Assignment.add_row(edit self, search: Search) {
 
 // Gives a row the earliest column that it can have at no extra cost, without moving an earlier row.
 fn Assignment.move_earlier(edit self, costs: [Costs], row: Size) {
+  proved require @is_balanced(costs) and row < @columns.size
+
+  claim @is_balanced(costs) and @prices == old @prices and @columns.size == old @columns.size
+  claim every earlier in 0..row { @columns[earlier] == (old @columns)[earlier] }
+
   home = @columns[row]
   if not @wants_earlier(costs, row) { return }
 
   var moves = @moves_to_fill(costs, row)
   for earlier in 0..home {
     if moves[earlier] is not none and @suits(costs, row, earlier) {
-      @rotate(edit moves, home, earlier)
+      @rotate(costs, edit moves, row, earlier)
       return
     }
   }
@@ -124,6 +248,8 @@ fn Assignment.move_earlier(edit self, costs: [Costs], row: Size) {
 
 // This is usually false, which saves looking for moves.
 fn Assignment.wants_earlier(self, costs: [Costs], row: Size) -> Bool {
+  proved require @is_balanced(costs)
+
   for earlier in 0..@columns[row] {
     is_settled = @holders[earlier] is some(holder) and holder < row
     if not is_settled and @suits(costs, row, earlier) { return true }
@@ -136,10 +262,18 @@ fn Assignment.wants_earlier(self, costs: [Costs], row: Size) -> Bool {
 // where that column's holder would go, in a chain that ends by filling the row's own column. A free
 // column's "holder" is a gap, which can go to any column that has no price.
 fn Assignment.moves_to_fill(self, costs: [Costs], row: Size) -> List<Size?> {
+  proved require @is_balanced(costs) and row < @columns.size
+
+  claim @are_moves(costs, row, result)
+
   var moves = List<Size?>.filled(@prices.size, none), have_gaps_moved = false
   var targets: List<Size> = [@columns[row]]
   while targets.pop() is some(target) {
+    invariant @are_moves(costs, row, moves) and every each in targets { each < @prices.size }
+
     for later in row + 1..@columns.size {
+      invariant @are_moves(costs, row, moves) and every each in targets { each < @prices.size }
+
       column = @columns[later]
       if moves[column] is none and @suits(costs, later, target) {
         moves[column] = target
@@ -150,6 +284,8 @@ fn Assignment.moves_to_fill(self, costs: [Costs], row: Size) -> List<Size?> {
     if have_gaps_moved or @prices[target] != 0 { continue }
     have_gaps_moved = true
     for column, holder in @holders {
+      invariant @are_moves(costs, row, moves) and every each in targets { each < @prices.size }
+
       if holder is none {
         moves[column] = target
         targets.push(column)
@@ -160,11 +296,25 @@ fn Assignment.moves_to_fill(self, costs: [Costs], row: Size) -> List<Size?> {
   moves
 }
 
-// Moves the holder of `home` to `start`, and follows the chain from there. Whoever has just been
-// displaced waits in `home`.
-fn Assignment.rotate(edit self, edit moves: [Size?], home: Size, start: Size) {
+// Moves a row to `start`, and follows the chain from there. Whoever has just been displaced waits
+// in the column that the row left.
+fn Assignment.rotate(edit self, costs: [Costs], edit moves: [Size?], row: Size, start: Size) {
+  proved require @is_balanced(costs) and row < @columns.size and @are_moves(costs, row, moves)
+  proved require is_content(costs, @prices, row, start)
+
+  claim @is_balanced(costs) and @prices == old @prices and @columns.size == old @columns.size
+  claim every earlier in 0..row { @columns[earlier] == (old @columns)[earlier] }
+  claim @columns[row] == start
+
+  home = @columns[row]
   var column = start
   while column != home {
+    invariant @prices == old @prices and @columns.size == old @columns.size
+    invariant @is_balanced_but(costs, home) and accepts(costs, @prices, @holders[home], column)
+    invariant @are_moves(costs, row, moves) and moves[home] is none
+    invariant every earlier in 0..row { @columns[earlier] == (old @columns)[earlier] }
+    invariant @columns[row] == start or (@columns[row] == home and column == start)
+
     @swap_holders(home, column)
     column = moves[column].take() else panic("a chain of moves has no loop")
   }
@@ -172,10 +322,27 @@ fn Assignment.rotate(edit self, edit moves: [Size?], home: Size, start: Size) {
 
 // Returns true if a row would pay the same for this column as for its own.
 fn Assignment.suits(self, costs: [Costs], row: Size, column: Size) -> Bool {
+  proved require @is_balanced(costs)
+
+  claim result == is_content(costs, @prices, row, column)
+
   costs[row][column] is some(cost) and cost + @prices[column] == @paid(costs, row)
 }
 
 fn Assignment.swap_holders(edit self, first: Size, second: Size) {
+  claim @prices == old @prices and @columns.size == old @columns.size
+  claim every column, holder in @holders {
+    holder
+      == (old @holders)[
+        if column == first { second } else if column == second { first } else { column }
+      ]
+  }
+
+  claim every row, column in old @columns {
+    @columns[row]
+      == if column == first { second } else if column == second { first } else { column }
+  }
+
   @holders.swap(first, second)
   if @holders[first] is some(row) { @columns[row] = first }
   if @holders[second] is some(row) { @columns[row] = second }
@@ -189,4 +356,24 @@ fn Assignment.paid(self, costs: [Costs], row: Size) -> Int {
 
 fn route_to(routes: [Route?], column: Size) -> Route {
   routes[column] else panic("the search reached this column")
+}
+
+// Each row has a different column, and one that it can have.
+pub spec fn is_assignment(costs: [Costs], columns: [Size]) -> Bool {
+  columns.size == costs.size
+    and columns.all_distinct(column => column)
+    and every row, column in columns { can_have(costs, row, column) }
+}
+
+pub spec fn total_cost(costs: [Costs], columns: [Size]) -> Int {
+  last = columns.last() else return 0
+  total_cost(costs, columns[..columns.size - 1]) + cost_at(costs, columns.size - 1, last)
+}
+
+pub spec fn can_have(costs: [Costs], row: Int, column: Int) -> Bool {
+  0 <= row < costs.size and 0 <= column < costs[row].size and costs[row][column] is not none
+}
+
+pub spec fn cost_at(costs: [Costs], row: Int, column: Int) -> Int {
+  if can_have(costs, row, column) { costs[row][column] else 0 } else { 0 }
 }
