@@ -38,7 +38,8 @@ pub fn cheapest_assignment(costs: [Costs], width: Size) -> List<Size>? {
   claim if result is some(columns) { is_assignment(costs, columns) }
   claim every other: List<Size> {
     if is_assignment(costs, other) {
-      result is some(columns) and total_cost(costs, columns) <= total_cost(costs, other)
+      result is some(columns)
+        and comes_first(total_cost(costs, columns), columns, total_cost(costs, other), other)
     }
   }
 
@@ -60,13 +61,23 @@ pub fn cheapest_assignment(costs: [Costs], width: Size) -> List<Size>? {
 
   for row in 0..costs.size {
     invariant assignment.columns.size == costs.size and assignment.is_balanced(costs)
+    invariant every other: List<Size> {
+      if fits_prices(costs, assignment.prices, other) {
+        is_no_later(assignment.columns, other, row)
+      }
+    }
 
     assignment.move_earlier(costs, row)
   }
 
   prove every other: List<Size> {
     if is_assignment(costs, other) {
-      total_cost(costs, assignment.columns) <= total_cost(costs, other)
+      comes_first(
+        total_cost(costs, assignment.columns),
+        assignment.columns,
+        total_cost(costs, other),
+        other,
+      )
     }
   } by {
     none_is_cheaper(assignment, costs, other)
@@ -229,16 +240,34 @@ fn Assignment.add_row(edit self, costs: [Costs], search: Search) {
 
 // Gives a row the earliest column that it can have at no extra cost, without moving an earlier row.
 fn Assignment.move_earlier(edit self, costs: [Costs], row: Size) {
-  proved require @is_balanced(costs) and row < @columns.size
+  proved require @is_balanced(costs) and row < @columns.size and @columns.size == costs.size
 
   claim @is_balanced(costs) and @prices == old @prices and @columns.size == old @columns.size
   claim every earlier in 0..row { @columns[earlier] == (old @columns)[earlier] }
+  claim every other: List<Size> {
+    if fits_prices(costs, @prices, other) and start_alike(old @columns, other, row) {
+      @columns[row] <= other[row]
+    }
+  }
 
   home = @columns[row]
   if not @wants_earlier(costs, row) { return }
 
   var moves = @moves_to_fill(costs, row)
+  prove every other: List<Size> {
+    if fits_prices(costs, @prices, other) and start_alike(@columns, other, row) {
+      is_freed(moves, home, other[row])
+    }
+  } by {
+    no_move_is_missed(self, costs, row, moves, other)
+  }
+
   for earlier in 0..home {
+    invariant identical(self, old self)
+    invariant every passed in 0..earlier {
+      moves[passed] is none or not is_content(costs, @prices, row, passed)
+    }
+
     if moves[earlier] is not none and @suits(costs, row, earlier) {
       @rotate(costs, edit moves, row, earlier)
       return
@@ -249,6 +278,11 @@ fn Assignment.move_earlier(edit self, costs: [Costs], row: Size) {
 // This is usually false, which saves looking for moves.
 fn Assignment.wants_earlier(self, costs: [Costs], row: Size) -> Bool {
   proved require @is_balanced(costs)
+
+  claim result or every earlier in 0..@columns[row] {
+    (@holders[earlier] is some(holder) and holder < row)
+      or not is_content(costs, @prices, row, earlier)
+  }
 
   for earlier in 0..@columns[row] {
     is_settled = @holders[earlier] is some(holder) and holder < row
@@ -264,15 +298,34 @@ fn Assignment.wants_earlier(self, costs: [Costs], row: Size) -> Bool {
 fn Assignment.moves_to_fill(self, costs: [Costs], row: Size) -> List<Size?> {
   proved require @is_balanced(costs) and row < @columns.size
 
-  claim @are_moves(costs, row, result)
+  spec home = @columns[row]
+
+  claim @are_moves(costs, row, result) and @are_all_moves(costs, row, result)
 
   var moves = List<Size?>.filled(@prices.size, none), have_gaps_moved = false
   var targets: List<Size> = [@columns[row]]
   while targets.pop() is some(target) {
-    invariant @are_moves(costs, row, moves) and every each in targets { each < @prices.size }
+    invariant @are_moves(costs, row, moves)
+      and every each in targets { is_freed(moves, home, each) }
+    invariant if have_gaps_moved { @have_all_gaps_moved(moves) }
+    invariant every each in 0..moves.size {
+      if is_freed(moves, home, each) and not targets.has(each) {
+        @is_filled_every_way(costs, row, moves, each)
+      }
+    }
 
     for later in row + 1..@columns.size {
-      invariant @are_moves(costs, row, moves) and every each in targets { each < @prices.size }
+      invariant @are_moves(costs, row, moves)
+        and every each in targets { is_freed(moves, home, each) }
+      invariant is_freed(moves, home, target)
+      invariant every each in 0..moves.size {
+        if is_freed(moves, home, each) and not targets.has(each) and each != target {
+          @is_filled_every_way(costs, row, moves, each)
+        }
+      }
+
+      invariant if have_gaps_moved { @have_all_gaps_moved(moves) }
+      invariant @have_rows_moved(costs, row, later, moves, target)
 
       column = @columns[later]
       if moves[column] is none and @suits(costs, later, target) {
@@ -284,7 +337,17 @@ fn Assignment.moves_to_fill(self, costs: [Costs], row: Size) -> List<Size?> {
     if have_gaps_moved or @prices[target] != 0 { continue }
     have_gaps_moved = true
     for column, holder in @holders {
-      invariant @are_moves(costs, row, moves) and every each in targets { each < @prices.size }
+      invariant @are_moves(costs, row, moves)
+        and every each in targets { is_freed(moves, home, each) }
+      invariant is_freed(moves, home, target)
+      invariant every each in 0..moves.size {
+        if is_freed(moves, home, each) and not targets.has(each) and each != target {
+          @is_filled_every_way(costs, row, moves, each)
+        }
+      }
+
+      invariant @have_rows_moved(costs, row, @columns.size, moves, target)
+      invariant every done in 0..column { @holders[done] is not none or moves[done] is not none }
 
       if holder is none {
         moves[column] = target
@@ -363,6 +426,23 @@ pub spec fn is_assignment(costs: [Costs], columns: [Size]) -> Bool {
   columns.size == costs.size
     and columns.all_distinct(column => column)
     and every row, column in columns { can_have(costs, row, column) }
+}
+
+// The first choice of columns is cheaper, or else it's as cheap and no later.
+pub spec fn comes_first(cost: Int, columns: [Size], other_cost: Int, other: [Size]) -> Bool {
+  cost < other_cost or (cost == other_cost and is_no_later(columns, other, columns.size))
+}
+
+// If the two differ in their first `count` rows, `columns` has the earlier column where they first
+// do.
+pub spec fn is_no_later(columns: [Size], other: [Size], count: Int) -> Bool {
+  count <= min(columns.size, other.size) and every row in 0..count {
+    if start_alike(columns, other, row) { columns[row] <= other[row] }
+  }
+}
+
+pub spec fn start_alike(columns: [Size], other: [Size], count: Int) -> Bool {
+  count <= min(columns.size, other.size) and every row in 0..count { columns[row] == other[row] }
 }
 
 pub spec fn total_cost(costs: [Costs], columns: [Size]) -> Int {

@@ -169,6 +169,47 @@ spec fn Assignment.are_moves(self, costs: [Costs], row: Int, moves: [Size?]) -> 
   }
 }
 
+spec fn is_freed(moves: [Size?], home: Int, column: Int) -> Bool {
+  0 <= column < moves.size and (column == home or moves[column] is not none)
+}
+
+spec fn Assignment.have_all_gaps_moved(self, moves: [Size?]) -> Bool {
+  moves.size == @holders.size
+    and every column, holder in @holders { holder is not none or moves[column] is not none }
+}
+
+// Each row between `row` and `end` that's content with the target has a move.
+spec fn Assignment.have_rows_moved(
+  self,
+  costs: [Costs],
+  row: Size,
+  end: Int,
+  moves: [Size?],
+  target: Int,
+) -> Bool {
+  moves.size == @holders.size and every later, column in @columns {
+    if row < later < end and is_content(costs, @prices, later, target) { moves[column] is not none }
+  }
+}
+
+spec fn Assignment.is_filled_every_way(
+  self,
+  costs: [Costs],
+  row: Size,
+  moves: [Size?],
+  target: Int,
+) -> Bool {
+  @have_rows_moved(costs, row, @columns.size, moves, target)
+    and (item_at(@prices, target) != 0 or @have_all_gaps_moved(moves))
+}
+
+// Whatever could fill a column that's freed has a move.
+spec fn Assignment.are_all_moves(self, costs: [Costs], row: Size, moves: [Size?]) -> Bool {
+  row < @columns.size and every target in 0..moves.size {
+    if is_freed(moves, @columns[row], target) { @is_filled_every_way(costs, row, moves, target) }
+  }
+}
+
 // Comparing two assignments
 
 spec fn weight_of(columns: [Size], weights: [Int]) -> Int {
@@ -330,5 +371,33 @@ proof fn too_few_columns(ours: Assignment, costs: [Costs], is_passed: [Bool], ot
     weights = is_passed.map(passed => if passed { 1 } else { 0 })
     compare_by_row(ours.columns, other[..next], weights)
     compare_by_column(ours.columns, other[..next + 1], weights)
+  }
+}
+
+// If the row left the freed columns, no other could come in to take its place. That would leave one
+// of them empty though it has a price, or else crowd the rest, which are all held.
+proof fn no_move_is_missed(
+  ours: Assignment,
+  costs: [Costs],
+  row: Size,
+  moves: [Size?],
+  other: [Size],
+) {
+  require ours.is_balanced(costs), ours.columns.size == costs.size
+  require ours.are_moves(costs, row, moves), ours.are_all_moves(costs, row, moves)
+  require fits_prices(costs, ours.prices, other), start_alike(ours.columns, other, row)
+
+  spec home = ours.columns[row]
+
+  claim is_freed(moves, home, other[row])
+
+  if not is_freed(moves, home, other[row]) {
+    freed_weight = if ours.have_all_gaps_moved(moves) { 0 } else { -1 }
+    weights = range_list(0, moves.size).map(column => {
+      if is_freed(moves, home, column) { freed_weight } else { freed_weight + 1 }
+    })
+
+    compare_by_row(ours.columns, other, weights)
+    compare_by_column(ours.columns, other, weights)
   }
 }
