@@ -14,8 +14,20 @@ pub data Word {
 
 // Returns the words of a name that have keys, in order.
 pub fn words_of(scheme: Scheme, name: Str) -> List<Word> {
+  spec parts = parts_of(name)
+
+  claim every word in result { is_read_by(scheme, word) }
+  claim result.map(word => word.text.bytes)
+    == parts.filter(text => not scheme.encode(text).keys.is_empty()).map(text => text.bytes)
+
   var words = List<Word>()
-  for text in unicode.split_where(name, is_divider) {
+  for done, text in parts_of(name) {
+    invariant every word in words { is_read_by(scheme, word) }
+    invariant words.map(word => word.text.bytes)
+      == parts[..done]
+        .filter(each => not scheme.encode(each).keys.is_empty())
+        .map(each => each.bytes)
+
     encoding = scheme.encode(text)
     if encoding.keys.is_empty() { continue }
     words.push(Word { text, letters: letters_of(text, scheme.options.keep_accents), encoding })
@@ -24,8 +36,15 @@ pub fn words_of(scheme: Scheme, name: Str) -> List<Word> {
   words
 }
 
+fn parts_of(name: Str) -> List<Str> { unicode.split_where(name, is_divider) }
+
 fn is_divider(char: Char) -> Bool {
   char.is_space()
     or char is ',' | '.' | ';' | ':' | '/' | '&' | '(' | ')'
     or unicode.category(char) is :dash_punctuation
+}
+
+pub spec fn is_read_by(scheme: Scheme, word: Word) -> Bool {
+  word.encoding == scheme.encode(word.text)
+    and word.letters == letters_of(word.text, scheme.options.keep_accents)
 }
