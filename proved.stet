@@ -1,7 +1,10 @@
 // Laws about more than one call. The package's users can't import this file.
 
 import ./src/index { Index }
+import ./src/name_index { NameIndex, can_pair }
+import ./src/pairing { is_pairing }
 import ./src/scheme { Scheme }
+import ./src/words { words_of }
 
 pub fn matching_works_in_both_directions(scheme: Scheme, first: Str, second: Str) -> Bool {
   claim result
@@ -70,4 +73,51 @@ pub fn the_limit_never_hides_a_match_silently(
   comparison = stored.scheme.compare(query, stored.entries[position].word)
   (results.is_truncated() or results.matches.any(found => found.position == position))
     and (comparison.is_truncated or comparison.is_match)
+}
+
+pub fn a_name_search_finds_just_the_names_that_pair(
+  stored: NameIndex<Int>,
+  query: Str,
+  position: Size,
+) -> Bool {
+  require position < stored.entries.size
+
+  spec name = stored.entries[position].name
+
+  claim result == can_pair(words_of(stored.scheme, query), words_of(stored.scheme, name))
+
+  stored.search(query).matches.any(found => found.position == position)
+}
+
+pub fn an_added_item_is_found_by_its_name(
+  edit stored: NameIndex<Int>,
+  name: Str,
+  item: Int,
+) -> Bool {
+  claim result
+
+  // Each word can be paired with itself.
+  words = words_of(stored.scheme, name)
+  in_order = List.filled_by(words.size, at => Size(at))
+  prove every word in words { word.encoding.keys.has(word.encoding.keys[0]) }
+  prove is_pairing(words, words, in_order)
+  prove words.is_empty() or can_pair(words, words)
+
+  stored.add(name, item) == :no_keys or stored.search(name).matches.any(found => found.item == item)
+}
+
+pub fn a_name_search_is_truncated_when_one_of_its_words_is(
+  stored: NameIndex<Int>,
+  query: Str,
+  best: Size?,
+) -> Bool {
+  claim result
+
+  stored.search(query, best).is_truncated()
+    == (has_truncated_word(stored.scheme, query)
+      or stored.entries.any(entry => has_truncated_word(stored.scheme, entry.name)))
+}
+
+fn has_truncated_word(scheme: Scheme, name: Str) -> Bool {
+  words_of(scheme, name).any(word => scheme.encode(word.text).is_truncated)
 }

@@ -2,8 +2,8 @@
 // query, closest first.
 
 import ./index { Coverage }
-import ./pairing { Pairing, Query, WordPair }
-import ./positions { PositionsByKey, count_under, file_under, positions_under }
+import ./pairing { Pairing, Query, WordPair, is_best_pairing, is_pairing }
+import ./positions { PositionsByKey, count_under, file_under, lists, positions_under }
 import ./scheme { Scheme }
 import ./words { Word, words_of }
 
@@ -14,6 +14,9 @@ pub type NameIndex<Item: Owned> {
   positions_by_key: PositionsByKey,
   truncated_count: Size,
 }
+  claim every entry in @entries { entry.words == words_of(@scheme, entry.name) }
+  claim @truncated_count == @entries.count(entry => any_truncated(entry.words))
+  claim is_filed(@entries, @positions_by_key)
 
 // `words` leaves out any word of the name that has no keys.
 pub data NameEntry<Item: Owned> { name: Text, item: Item, words: List<Word> }
@@ -43,20 +46,42 @@ pub data NameMatch<Item: Owned> {
 data Hit { position: Size, pairing: Pairing, left_over: Size, is_reordered: Bool }
 
 pub fn NameIndex.new(take scheme: Scheme) -> NameIndex<Item> {
+  claim result.entries.is_empty() and identical(result.scheme, old scheme)
+
   NameIndex { scheme, entries: [], positions_by_key: Map(), truncated_count: 0 }
 }
 
 // Stores an item under every key of each word of a name. Several items may have the same name.
 pub fn NameIndex.add(edit self, name: Str, take item: Item) -> Coverage {
+  spec added = NameEntry { name, item: old item, words: words_of(old @scheme, name) }
+
+  claim identical(@entries, old @entries + [added]) and identical(@scheme, old @scheme)
+  claim (result == :truncated) == added.words.any(word => word.encoding.is_truncated)
+  claim (result == :no_keys) == added.words.is_empty()
+
   words = words_of(@scheme, name)
   coverage = coverage_of(words)
-  for word in words {
-    file_under(edit @positions_by_key, word.encoding.keys, @entries.size)
-  }
-
+  file_words(edit @positions_by_key, words, @entries.size)
   if coverage == :truncated { @truncated_count += 1 }
   @entries.push(NameEntry { name, item, words })
   coverage
+}
+
+fn file_words(edit positions_by_key: PositionsByKey, words: [Word], position: Size) {
+  claim every key: Text, other: Size {
+    lists(positions_by_key, key, other)
+      == (lists(old positions_by_key, key, other) or (other == position and has_key(words, key)))
+  }
+
+  for done, word in words {
+    invariant every key: Text, other: Size {
+      lists(positions_by_key, key, other)
+        == (lists(old positions_by_key, key, other)
+          or (other == position and has_key(words[..done], key)))
+    }
+
+    file_under(edit positions_by_key, word.encoding.keys, position)
+  }
 }
 
 fn coverage_of(words: [Word]) -> Coverage {
@@ -70,6 +95,19 @@ fn any_truncated(words: [Word]) -> Bool { words.any(word => word.encoding.is_tru
 pub fn NameIndex.search(self, query: Str, best: Size? = none) -> NameResults<Item> {
   from self
 
+  claim result.query == words_of(@scheme, query)
+  claim result.truncated_entries == @entries.count(entry => any_truncated(entry.words))
+  claim result.matches.size == min(best else result.total, result.total)
+  claim every found in result.matches { @is_match(found, result.query) }
+  claim result.matches.all_distinct(found => found.position)
+
+  // Nothing is missed, unless it wasn't asked for.
+  claim every position, entry in @entries {
+    if best is none and can_pair(result.query, entry.words) {
+      result.matches.any(found => found.position == position)
+    }
+  }
+
   wanted = Query.new(words_of(@scheme, query))
   hits = @ranked_hits(wanted)
   matches = hits.first_items(best else hits.size).map(hit => @match_of(hit, wanted))
@@ -82,19 +120,59 @@ pub fn NameIndex.search(self, query: Str, best: Size? = none) -> NameResults<Ite
 }
 
 fn NameIndex.ranked_hits(self, query: Query) -> List<Hit> {
-  var hits = @candidates(query.words).filter_map(position => @hit_at(position, query))
-  hits.sort_by(hit => (hit.pairing.distance, hit.left_over, hit.is_reordered, hit.position))
+  claim every hit in result { @is_hit(hit, query.words) }
+  claim result.all_distinct(hit => hit.position)
+  claim every position, entry in @entries {
+    if can_pair(query.words, entry.words) { result.any(hit => hit.position == position) }
+  }
+
+  candidates = @candidates(query.words)
+  var hits = List<Hit>()
+  for done, position in candidates {
+    invariant every hit in hits {
+      @is_hit(hit, query.words) and candidates[..done].has(hit.position)
+    }
+
+    invariant hits.all_distinct(hit => hit.position)
+    invariant every passed in candidates[..done] {
+      if can_pair(query.words, @entries[passed].words) { hits.any(hit => hit.position == passed) }
+    }
+
+    if @hit_at(position, query) is some(hit) { hits.push(hit) }
+  }
+
+  rank(edit hits)
   hits
+}
+
+fn rank(edit hits: [Hit]) {
+  proved require hits.all_distinct(hit => hit.position)
+
+  claim is_permutation(hits, old hits) and hits.all_distinct(hit => hit.position)
+
+  hits.sort_by(hit => (hit.pairing.distance, hit.left_over, hit.is_reordered, hit.position))
 }
 
 // A match has a partner for every word of the query, so only the names that have one for its rarest
 // word need a look.
 fn NameIndex.candidates(self, query: [Word]) -> List<Size> {
+  claim if query.is_empty() { result.is_empty() }
+  claim every position in result { position < @entries.size }
+  claim result.all_distinct(position => position)
+  claim every position, entry in @entries {
+    if can_pair(query, entry.words) { result.has(position) }
+  }
+
   rarest = query.min_by(word => count_under(@positions_by_key, word.encoding.keys)) else return []
   positions_under(@positions_by_key, rarest.encoding.keys)
 }
 
 fn NameIndex.hit_at(self, position: Size, query: Query) -> Hit? {
+  proved require position < @entries.size and query.words.size > 0
+
+  claim if result is some(hit) { hit.position == position and @is_hit(hit, query.words) }
+  claim if result is none { not can_pair(query.words, @entries[position].words) }
+
   stored = @entries[position].words
   pairing = try query.pair_with(stored)
   is_reordered = not pairing.partners.is_sorted()
@@ -103,6 +181,11 @@ fn NameIndex.hit_at(self, position: Size, query: Query) -> Hit? {
 
 fn NameIndex.match_of(self, hit: Hit, query: Query) -> NameMatch<Item> {
   from self
+
+  proved require @is_hit(hit, query.words)
+
+  claim result.position == hit.position and result.distance == hit.pairing.distance
+  claim result.partners() == hit.pairing.partners and @is_match(result, query.words)
 
   entry = @entries[hit.position]
   NameMatch {
@@ -116,3 +199,48 @@ fn NameIndex.match_of(self, hit: Hit, query: Query) -> NameMatch<Item> {
 
 // Returns true if the limit on readings may have hidden a match.
 pub fn NameResults.is_truncated(self) -> Bool { any_truncated(@query) or @truncated_entries > 0 }
+
+// Each entry is listed under all of its words' keys, and under no others.
+spec fn is_filed<Item: Owned>(
+  entries: [NameEntry<Item>],
+  positions_by_key: PositionsByKey,
+) -> Bool {
+  every key: Text, position: Size {
+    lists(positions_by_key, key, position)
+      == (position < entries.size and has_key(entries[position].words, key))
+  }
+}
+
+spec fn has_key(words: [Word], key: Text) -> Bool {
+  any word in words { word.encoding.keys.has(key) }
+}
+
+pub spec fn can_pair(query: [Word], stored: [Word]) -> Bool {
+  opaque
+  query.size > 0 and any partners: List<Size> { is_pairing(query, stored, partners) }
+}
+
+spec fn NameIndex.is_hit(self, hit: Hit, query: [Word]) -> Bool {
+  opaque
+  @entries.get(hit.position) is some(entry)
+    and query.size > 0
+    and is_best_pairing(query, entry.words, hit.pairing.partners, hit.pairing.distance)
+    and hit.left_over == entry.words.size - query.size
+    and hit.is_reordered == not is_in_order(hit.pairing.partners)
+}
+
+// The match shows a stored entry, and the best pairing of the query's words with its own.
+spec fn NameIndex.is_match(self, found: NameMatch<Item>, query: [Word]) -> Bool {
+  @entries.get(found.position) is some(entry)
+    and found.name == entry.name
+    and identical(found.item, entry.item)
+    and query.size > 0
+    and is_best_pairing(query, entry.words, found.partners(), found.distance)
+    and every at, pair in found.pairs { pair.shows(query[at], entry.words, @scheme) }
+}
+
+pub spec fn NameMatch.partners(self) -> [Size] { @pairs.map(pair => pair.position) }
+
+spec fn is_in_order(partners: [Size]) -> Bool {
+  every at in 1..partners.size { partners[at - 1] < partners[at] }
+}

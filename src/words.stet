@@ -46,5 +46,6 @@ fn is_divider(char: Char) -> Bool {
 
 pub spec fn is_read_by(scheme: Scheme, word: Word) -> Bool {
   word.encoding == scheme.encode(word.text)
+    and word.encoding.keys.size > 0
     and word.letters == letters_of(word.text, scheme.options.keep_accents)
 }
