@@ -2,7 +2,7 @@
 
 import ./src/index { Index }
 import ./src/name_index { NameIndex, can_pair }
-import ./src/pairing { is_pairing }
+import ./src/pairing { is_pairing, total_distance }
 import ./src/scheme { Scheme }
 import ./src/words { words_of }
 
@@ -104,6 +104,69 @@ pub fn an_added_item_is_found_by_its_name(
   prove words.is_empty() or can_pair(words, words)
 
   stored.add(name, item) == :no_keys or stored.search(name).matches.any(found => found.item == item)
+}
+
+pub fn the_best_are_the_first_of_the_full_order(
+  stored: NameIndex<Int>,
+  query: Str,
+  best: Size,
+) -> ProofOnly<Bool> {
+  claim result
+
+  few = stored.search(query, best)
+  all = stored.search(query)
+  proof_only(
+    few.total == all.matches.size
+      and all.total == all.matches.size
+      and few.matches.size == min(best, all.matches.size)
+      and every at, found in few.matches { identical(found, all.matches[at]) },
+  )
+}
+
+// Whichever way the words of a name that's left out are paired, it's no closer than one that's
+// shown.
+pub fn no_name_left_out_is_closer(
+  stored: NameIndex<Int>,
+  query: Str,
+  best: Size,
+  position: Size,
+  partners: List<Size>,
+) -> ProofOnly<Bool> {
+  require position < stored.entries.size
+
+  spec heard = words_of(stored.scheme, query)
+  spec words = stored.entries[position].words
+
+  claim if heard.size > 0 and is_pairing(heard, words, partners) { result }
+
+  shown = stored.search(query, best).matches
+  all = stored.search(query).matches
+  prove if heard.size > 0 and is_pairing(heard, words, partners) {
+    can_pair(heard, words) and any found in all {
+      found.position == position and found.distance <= total_distance(heard, words, partners)
+    }
+  }
+
+  proof_only(
+    shown.any(found => found.position == position)
+      or every found in shown { found.distance <= total_distance(heard, words, partners) }
+  )
+}
+
+// A pair explains the two words that it shows, by the index's scheme.
+pub fn a_pair_traces_both_of_its_words(
+  stored: NameIndex<Int>,
+  query: Str,
+  rank: Size,
+  at: Size,
+) -> Bool {
+  claim result
+
+  results = stored.search(query)
+  found = results.matches.get(rank) else return true
+  pair = found.pairs.get(at) else return true
+  stored.scheme.trace(pair.word, pair.key) == pair.trace()
+    and stored.scheme.trace(pair.query_word, pair.key) == pair.query_trace()
 }
 
 pub fn a_name_search_is_truncated_when_one_of_its_words_is(

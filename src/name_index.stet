@@ -100,6 +100,9 @@ pub fn NameIndex.search(self, query: Str, best: Size? = none) -> NameResults<Ite
   claim result.matches.size == min(best else result.total, result.total)
   claim every found in result.matches { @is_match(found, result.query) }
   claim result.matches.all_distinct(found => found.position)
+  claim every later, found in result.matches {
+    every earlier in 0..later { @comes_before(result.matches[earlier], found) }
+  }
 
   // Nothing is missed, unless it wasn't asked for.
   claim every position, entry in @entries {
@@ -107,6 +110,13 @@ pub fn NameIndex.search(self, query: Str, best: Size? = none) -> NameResults<Ite
       result.matches.any(found => found.position == position)
     }
   }
+
+  // How many were asked for makes no difference to the total, or to any match that's shown.
+  spec heard = Query.new(words_of(@scheme, query))
+  spec all = @ranked_hits(heard)
+
+  claim result.total == all.size
+  claim every at, found in result.matches { identical(found, @match_of(all[at], heard)) }
 
   wanted = Query.new(words_of(@scheme, query))
   hits = @ranked_hits(wanted)
@@ -121,7 +131,7 @@ pub fn NameIndex.search(self, query: Str, best: Size? = none) -> NameResults<Ite
 
 fn NameIndex.ranked_hits(self, query: Query) -> List<Hit> {
   claim every hit in result { @is_hit(hit, query.words) }
-  claim result.all_distinct(hit => hit.position)
+  claim result.all_distinct(hit => hit.position) and is_ranked(result)
   claim every position, entry in @entries {
     if can_pair(query.words, entry.words) { result.any(hit => hit.position == position) }
   }
@@ -149,6 +159,7 @@ fn rank(edit hits: [Hit]) {
   proved require hits.all_distinct(hit => hit.position)
 
   claim is_permutation(hits, old hits) and hits.all_distinct(hit => hit.position)
+  claim is_ranked(hits)
 
   hits.sort_by(hit => (hit.pairing.distance, hit.left_over, hit.is_reordered, hit.position))
 }
@@ -239,7 +250,33 @@ spec fn NameIndex.is_match(self, found: NameMatch<Item>, query: [Word]) -> Bool 
     and every at, pair in found.pairs { pair.shows(query[at], entry.words, @scheme) }
 }
 
-pub spec fn NameMatch.partners(self) -> [Size] { @pairs.map(pair => pair.position) }
+// The order of the results, in terms of what a caller can see.
+pub spec fn NameIndex.comes_before(self, first: NameMatch<Item>, second: NameMatch<Item>) -> Bool {
+  if first.distance != second.distance {
+    first.distance < second.distance
+  } else if @left_over(first) != @left_over(second) {
+    @left_over(first) < @left_over(second)
+  } else if is_in_order(first.partners()) != is_in_order(second.partners()) {
+    is_in_order(first.partners())
+  } else {
+    first.position < second.position
+  }
+}
+
+spec fn NameIndex.left_over(self, found: NameMatch<Item>) -> Int {
+  if @entries.get(found.position) is some(entry) { entry.words.size - found.pairs.size } else { 0 }
+}
+
+spec fn is_ranked(hits: [Hit]) -> Bool {
+  every later, b in hits {
+    every a in hits[..later] {
+      (a.pairing.distance, a.left_over, a.is_reordered, a.position)
+        < (b.pairing.distance, b.left_over, b.is_reordered, b.position)
+    }
+  }
+}
+
+spec fn NameMatch.partners(self) -> [Size] { @pairs.map(pair => pair.position) }
 
 spec fn is_in_order(partners: [Size]) -> Bool {
   every at in 1..partners.size { partners[at - 1] < partners[at] }
