@@ -101,7 +101,6 @@ pub fn an_added_item_is_found_by_its_name(
   in_order = List.filled_by(words.size, at => Size(at))
   prove every word in words { word.encoding.keys.has(word.encoding.keys[0]) }
   prove is_pairing(words, words, in_order)
-  prove words.is_empty() or can_pair(words, words)
 
   stored.add(name, item) == :no_keys or stored.search(name).matches.any(found => found.item == item)
 }

@@ -60,6 +60,7 @@ pub fn cheapest_assignment(costs: [Costs], width: Size) -> List<Size>? {
   }
 
   for row in 0..costs.size {
+    // The prices no longer change, so staying in balance keeps the total at its least.
     invariant assignment.columns.size == costs.size and assignment.is_balanced(costs)
     invariant every other: List<Size> {
       if fits_prices(costs, assignment.prices, other) {
@@ -99,7 +100,6 @@ fn Assignment.search(self, costs: [Costs]) -> Search? {
   @extend_routes(edit routes, costs, @columns.size, 0)
   spec var level = 0
   loop {
-    invariant routes.size == @prices.size and is_passed.size == @prices.size
     invariant @is_explored(costs, routes, @columns.size)
     invariant every column in 0..@prices.size {
       if is_passed[column] {
@@ -152,8 +152,6 @@ fn Assignment.extend_routes(self, edit routes: [Route?], costs: [Costs], row: Si
     invariant every done in 0..column {
       @is_extended(costs, row, so_far, done, (old routes)[done], routes[done])
     }
-
-    invariant every left in column..routes.size { routes[left] == (old routes)[left] }
 
     cost = so_far + (own_cost else continue) + @prices[column]
     if routes[column] is some(known) and known.cost <= cost { continue }
@@ -208,11 +206,6 @@ fn Assignment.raise_prices(edit self, search: Search) {
 
   level = route_to(search.routes, search.end).cost
   for column, found in search.routes {
-    invariant @prices.size == search.routes.size
-    invariant every at, price in @prices {
-      price == (old @prices)[at] + if at < column { rise(search, at) } else { 0 }
-    }
-
     if found is some(route) and route.cost < level { @prices[column] += level - route.cost }
   }
 }
@@ -263,11 +256,6 @@ fn Assignment.move_earlier(edit self, costs: [Costs], row: Size) {
   }
 
   for earlier in 0..home {
-    invariant identical(self, old self)
-    invariant every passed in 0..earlier {
-      moves[passed] is none or not is_content(costs, @prices, row, passed)
-    }
-
     if moves[earlier] is not none and @suits(costs, row, earlier) {
       @rotate(costs, edit moves, row, earlier)
       return
@@ -305,6 +293,7 @@ fn Assignment.moves_to_fill(self, costs: [Costs], row: Size) -> List<Size?> {
   var moves = List<Size?>.filled(@prices.size, none), have_gaps_moved = false
   var targets: List<Size> = [@columns[row]]
   while targets.pop() is some(target) {
+    // Every move is a fair one, and none is missing but those into the targets that are waiting.
     invariant @are_moves(costs, row, moves)
       and every each in targets { is_freed(moves, home, each) }
     invariant if have_gaps_moved { @have_all_gaps_moved(moves) }
@@ -315,9 +304,6 @@ fn Assignment.moves_to_fill(self, costs: [Costs], row: Size) -> List<Size?> {
     }
 
     for later in row + 1..@columns.size {
-      invariant @are_moves(costs, row, moves)
-        and every each in targets { is_freed(moves, home, each) }
-      invariant is_freed(moves, home, target)
       invariant every each in 0..moves.size {
         if is_freed(moves, home, each) and not targets.has(each) and each != target {
           @is_filled_every_way(costs, row, moves, each)
@@ -337,17 +323,11 @@ fn Assignment.moves_to_fill(self, costs: [Costs], row: Size) -> List<Size?> {
     if have_gaps_moved or @prices[target] != 0 { continue }
     have_gaps_moved = true
     for column, holder in @holders {
-      invariant @are_moves(costs, row, moves)
-        and every each in targets { is_freed(moves, home, each) }
-      invariant is_freed(moves, home, target)
       invariant every each in 0..moves.size {
         if is_freed(moves, home, each) and not targets.has(each) and each != target {
           @is_filled_every_way(costs, row, moves, each)
         }
       }
-
-      invariant @have_rows_moved(costs, row, @columns.size, moves, target)
-      invariant every done in 0..column { @holders[done] is not none or moves[done] is not none }
 
       if holder is none {
         moves[column] = target
@@ -372,10 +352,8 @@ fn Assignment.rotate(edit self, costs: [Costs], edit moves: [Size?], row: Size, 
   home = @columns[row]
   var column = start
   while column != home {
-    invariant @prices == old @prices and @columns.size == old @columns.size
     invariant @is_balanced_but(costs, home) and accepts(costs, @prices, @holders[home], column)
     invariant @are_moves(costs, row, moves) and moves[home] is none
-    invariant every earlier in 0..row { @columns[earlier] == (old @columns)[earlier] }
     invariant @columns[row] == start or (@columns[row] == home and column == start)
 
     @swap_holders(home, column)

@@ -240,12 +240,6 @@ proof fn one_more_column(columns: [Size], weights: [Int], end: Int) {
   if end > 0 { one_more_column(columns, weights, end - 1) }
 }
 
-proof fn no_columns(columns: [Size], weights: [Int], end: Int) {
-  require columns.size == 0
-
-  claim weight_below(columns, weights, end) == 0
-}
-
 proof fn order_is_ignored(columns: [Size], weights: [Int]) {
   require are_columns(columns, weights.size)
 
@@ -254,12 +248,10 @@ proof fn order_is_ignored(columns: [Size], weights: [Int]) {
   if columns.size > 0 {
     order_is_ignored(columns[..columns.size - 1], weights)
     one_more_column(columns, weights, weights.size)
-  } else {
-    no_columns(columns, weights, weights.size)
   }
 }
 
-// `ours` has every column whose weight is positive, and `theirs` adds none but those of no weight.
+// No column that only `ours` has is negative, and none that only `theirs` has is positive.
 spec fn outweighs(ours: [Size], theirs: [Size], weights: [Int]) -> Bool {
   (every column in ours { theirs.has(column) or item_at(weights, column) >= 0 })
     and every column in theirs { ours.has(column) or item_at(weights, column) <= 0 }
@@ -287,6 +279,7 @@ proof fn compare_by_column(ours: [Size], theirs: [Size], weights: [Int]) {
     every column in ours { theirs.has(column) or weights[column] == 0 }
   }
 
+  // Both sides are added up from left to right, and then compared a column at a time.
   order_is_ignored(ours, weights)
   order_is_ignored(theirs, weights)
   compare_below(ours, theirs, weights, weights.size)

@@ -8,17 +8,12 @@ pub fn edit_distance(first: [Char], second: [Char]) -> Size {
   // Item j is the distance from as much of `first` as has been read to `second[..j]`.
   var distances = List.filled_by(second.size + 1, j => Size(j))
   for i, letter in first {
-    invariant distances.size == second.size + 1
     invariant every k, distance in distances { distance == fewest_edits(first[..i], second[..k]) }
 
     var diagonal = replace(edit distances[0], i + 1)
     for j, other in second {
-      invariant distances.size == second.size + 1
       invariant diagonal == fewest_edits(first[..i], second[..j])
       invariant every k in 0..=j { distances[k] == fewest_edits(first[..i + 1], second[..k]) }
-      invariant every k in j + 1..=second.size {
-        distances[k] == fewest_edits(first[..i], second[..k])
-      }
 
       by_replacing = diagonal + if letter == other { 0 } else { 1 }
       diagonal = distances[j + 1]

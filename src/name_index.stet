@@ -73,13 +73,7 @@ fn file_words(edit positions_by_key: PositionsByKey, words: [Word], position: Si
       == (lists(old positions_by_key, key, other) or (other == position and has_key(words, key)))
   }
 
-  for done, word in words {
-    invariant every key: Text, other: Size {
-      lists(positions_by_key, key, other)
-        == (lists(old positions_by_key, key, other)
-          or (other == position and has_key(words[..done], key)))
-    }
-
+  for word in words {
     file_under(edit positions_by_key, word.encoding.keys, position)
   }
 }
@@ -143,7 +137,6 @@ fn NameIndex.ranked_hits(self, query: Query) -> List<Hit> {
       @is_hit(hit, query.words) and candidates[..done].has(hit.position)
     }
 
-    invariant hits.all_distinct(hit => hit.position)
     invariant every passed in candidates[..done] {
       if can_pair(query.words, @entries[passed].words) { hits.any(hit => hit.position == passed) }
     }

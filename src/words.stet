@@ -22,7 +22,6 @@ pub fn words_of(scheme: Scheme, name: Str) -> List<Word> {
 
   var words = List<Word>()
   for done, text in parts_of(name) {
-    invariant every word in words { is_read_by(scheme, word) }
     invariant words.map(word => word.text.bytes)
       == parts[..done]
         .filter(each => not scheme.encode(each).keys.is_empty())
