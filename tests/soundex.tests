@@ -94,3 +94,10 @@ test "every word of up to six letters of each kind has the textbook's code" {
     for word in words { expect scheme.encode(word).keys == [textbook(word)] }
   }
 }
+
+test "a special case fires in front of Soundex's rules, and is legal but hidden behind them" {
+  base = soundex()
+  silent_g: List<Rule> = [Rule { letters: "g", followed_by: [:one_of("h")], readings: [""] }]
+  expect Scheme.new(silent_g + base.rules, base.options).encode("Wright").keys == ["W630"]
+  expect Scheme.new(base.rules + silent_g, base.options).encode("Wright").keys == ["W623"]
+}
