@@ -112,7 +112,7 @@ A word is read from left to right, without regard to case, spaces or punctuation
 
 An index lives in memory and only grows. With Soundex, adding a million words took under a second, and a search of them that found 600 took 70 microseconds. The work for one word grows with its length times the readings that are tried. Only the rules whose letters it holds are tried, so a table can be a whole dictionary: with 130,000 rules, a million words took two seconds.
 
-A name search only looks at the names that have a partner for the query's rarest word. With Soundex, adding a million names of three words took two seconds and under a gigabyte. A search for a full name then took a quarter of a millisecond, one that found 1,000 took a millisecond, and one that found them all took under half a second. Asking for the best few still ranks every match. Pairing 30 words with 30 that all sound alike took a tenth of a millisecond, and 1,000 with 1,000 took half a second. For one name, the time is at worst its words times the square of the query's, and a pair's distance takes the product of the two words' lengths.
+A name search only looks at the names that have a partner for the query's rarest word. With Soundex, adding a million names of three words took two seconds and 800 MB. A search for a full name then took a quarter of a millisecond, one that found 1,000 took a millisecond, and one that found them all took under half a second. Asking for the best few still ranks every match. Pairing 30 words with 30 that all sound alike took a tenth of a millisecond, and 1,000 with 1,000 took half a second. For one name, the time is at worst its words times the square of the query's, and a pair's distance takes the product of the two words' lengths: two words of 10,000 letters took 0.15 seconds.
 
 ## What's proved
 - **Your rules.** A scheme has the rules and options that you gave it. `Scheme.new` fails exactly when a rule has one of the mistakes above.
@@ -122,10 +122,14 @@ A name search only looks at the names that have a partner for the query's rarest
 - **Searching.** A search returns exactly the stored entries that `compare` would match with the query, once each and in order, with the right item and the first of the stored word's keys that they share.
 - **The limit.** A word is reported as truncated exactly when it has more readings than the limit, and a search exactly when the query or some stored word has. So if any readings of two words share a key, `compare` and `search` either match them or warn you. `add` says exactly when a word is truncated or has no keys.
 - **Traces.** A word has a trace for each of its keys and for no others. It shows the first reading that has the key, and each step has the letters that were read, the rule that won, the reading that was chosen and what that added to the key. Together the steps spell the key, apart from its padding. A match's traces are those of the stored word and the query, for its key, by the scheme that the index was made with.
+- **Finding names.** A name search returns exactly the stored names whose words can be paired with the query's, once each and with the right item. So a name that has any words finds itself. `add` always stores the item, and says exactly when a name has no words or a truncated one. Results are truncated exactly when a word of the query or of a stored name is.
+- **Pairings.** A match shows the pairing with the least total distance, and the earliest of those that tie. Each pair has its two words as written, the first of the stored word's keys that they share, and both words' traces for that key.
+- **The order of names.** Matches come in the order given above. The best n are exactly the first n of them, and the total counts them all. However the words of a name that's left out are paired, it's no closer than one that's shown.
 
 ### Where the proofs stop
+- Those about names start from the parts that a name is divided into. Where it's divided is only tested. They define a pair's distance by the textbook recurrence for edit distance.
 - They start from a word's letters. Words and rules are proved to be reduced to letters in the same way, but what that does with case, accents and punctuation is only tested. So is which text a rule may not name, and which letters take two places.
-- They hold for every call that returns. That no call panics or runs forever is only tested. At run time, a search checks that each entry it finds is stored and shares a key, and a match checks that its trace exists.
+- They hold for every call that returns. That no call panics or runs forever is only tested. At run time, a search checks that each entry it finds is stored and shares a key, and a match or a pair checks that its trace exists. A name search also checks that the words it pairs share a key, and that each chain of changes of partner leads somewhere.
 - Those about an index are for items of type Int. The code never looks at an item.
 - They take capital letters from Stet's `unicode` package on trust.
 
@@ -134,6 +138,7 @@ A name search only looks at the names that have a partner for the query's rarest
 - What the failure from `Scheme.new` says, how a step is printed, and the options' defaults.
 - That a neighbor with an accent is either refused or never taken for another letter.
 - That the built-in table is Soundex. It's compared with the National Archives' and Knuth's examples, and with the textbook algorithm on random words, every word of three letters and every pattern of five kinds of letter up to six long.
-- Large inputs and their speed, in test/large.stet.
+- Which characters divide a name, which is tried on every character.
+- Large inputs and their speed, in test/large.stet and test/large_names.stet. That includes that a name search doesn't go through every name.
 
-As a check on the claims themselves, keys, traces, comparisons and searches are also compared with a slow model, on random tables and options. Its words have capitals, accents, punctuation, digits and Cyrillic, and its sounds take from one to four bytes.
+As a check on the claims themselves, keys, traces, comparisons and both kinds of search are also compared with a slow model, on random tables and options. Its words have capitals, accents, punctuation, digits and Cyrillic, and its sounds take from one to four bytes. For names, it tries every pairing.
