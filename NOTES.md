@@ -1,8 +1,7 @@
 # Notes
 
 ## Open questions about the spec
-- **Does a letter that the scheme skips count toward a distance?** Taken as yes, as a digit and a silent letter do. So in Soundex, "Smith2" is 1 from "Smith".
-- **Which pairing has to keep the query's order, to win a tie?** Taken as the one that the match shows, even if another with the same distance would keep it.
+None.
 
 ## Rules that must always hold
 1. Two words match exactly when they share a key, whichever of them is the query.
@@ -13,16 +12,19 @@
 6. The built-in Soundex gives the standard codes.
 7. A name search finds every stored name whose words can be paired with the query's, once each, and nothing else.
 8. The best n are exactly the first n of the full order, so no name left out is closer than one that's shown.
+9. A removal takes out exactly the entries whose items pass the test, and reports their number.
 
 ## Other rules that a user would notice
 ### Decided by the owner
 - A rule's context doesn't count toward its length. So a rule for "c before e" has to come before the rule for a plain "c". One that comes after it is legal, and never fires.
-- The limit counts readings, and not different keys. So a word can be reported as truncated although the readings that were left out would only have repeated its keys. One such word in an index makes every search say that it's truncated.
+- The limit counts readings, and not different keys. So a word can be reported as truncated although the readings that were left out would only have repeated its keys. One such word in an index makes every search say that it's truncated, until it's removed.
 - Soundex is American Soundex, as the US National Archives give it, in which Ashcraft is A261.
 - A letter that no rule reads stands for itself, as a capital, unless the scheme skips such letters. So if "ch" reads as X and x has no rule, "much" matches "mux".
 - I is the capital of i, and not of the Turkish ı. So with `keep_accents`, "Işık" and "IŞIK" are read differently, and with a rule for ı, a search for "YILMAZ" misses "Yılmaz".
 - ʿ, ʾ, ʹ and ʻ are letters, though ʻ only counts with `keep_accents`. So in a scheme that keeps unknown letters, "ʿAli" doesn't match "'Ali" unless a rule silences the ʿ.
 - A letter that Unicode only has as two characters, such as ẹ́ or ज़, is two letters. So a rule for ẹ also reads the start of ẹ́, unless there's a rule for ẹ́, and a neighbor ẹ also fits the start of it.
+- A letter that the scheme skips counts toward a distance, as a digit and a silent letter do. So in Soundex, "Smith2" is 1 from "Smith".
+- To win a tie, the pairing that the match shows has to keep the query's order. It's not enough that another with the same distance would keep it.
 
 ### Words
 - A word with no letters, or whose letters are all skipped, has no keys, and matches nothing, not even itself. In Soundex that includes any word without a Latin letter. It also skips a few rare Latin ones, such as ȝ and the click ǃ.
@@ -50,3 +52,10 @@
 - Results give the total number of matches, however few were asked for. They're truncated exactly when a word of the query or of any stored name is.
 - A pair shows both words as written, and the first of the stored word's keys that they share.
 - A search doesn't go through every stored name, and stays quick when many words of one name sound alike.
+
+### Removing
+- Either kind of index removes every entry whose item passes the caller's test, including one with no keys. If none passes, it reports 0 and nothing changes.
+- The entries that are left close up and keep their order, so their positions can change. Whatever is added later goes at the end, even if it was removed before.
+- Afterwards the index answers as if the removed entries had never been added. That includes totals, ties and whether results are truncated.
+- The test is asked once about each entry, in order, before anything is removed. If it fails, the removal fails in the same way, and nothing changes.
+- A removal may look at every entry, but takes less time than building the index again.
