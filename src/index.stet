@@ -1,6 +1,6 @@
 // Keeps a caller's items under the keys of their words, and finds those that sound like a query.
 
-import ./positions { PositionsByKey, file_under, lists, positions_under }
+import ./positions { PositionsByKey, file_under, lists, positions_under, remove_marked }
 import ./scheme { Encoding, Scheme, Step, share_a_key }
 
 pub type Index<Item: Owned> {
@@ -78,6 +78,18 @@ fn Index.store(edit self, take entry: Entry<Item>) {
   file_under(edit @positions_by_key, entry.encoding.keys, @entries.size)
   if entry.encoding.is_truncated { @truncated_count += 1 }
   @entries.push(entry)
+}
+
+// Removes every entry whose item passes the test, and returns how many there were. The test is
+// asked once about each entry, in order. If it fails, nothing is removed.
+pub fn Index.remove_where<Item: Owned, E>(edit self, passes: fn(Item) -> Bool fails E) -> Size
+    fails E {
+  is_marked = @entries.map(entry => passes(entry.item))
+  if not is_marked.has(true) { return 0 }
+
+  remove_marked(edit @entries, edit @positions_by_key, is_marked)
+  @truncated_count = @entries.count(entry => entry.encoding.is_truncated)
+  is_marked.size - @entries.size
 }
 
 // Finds the entries whose words share a key with the query.

@@ -19,6 +19,44 @@ pub fn file_under(edit positions_by_key: PositionsByKey, keys: [Text], position:
   }
 }
 
+// Takes out the entries that are marked, and lists the others at their new positions.
+pub fn remove_marked<Entry>(
+  edit entries: List<Entry>,
+  edit positions_by_key: PositionsByKey,
+  is_marked: [Bool],
+) {
+  proved require is_marked.size == entries.size
+
+  new_positions = close_up(edit entries, is_marked)
+  for _, edit positions in positions_by_key { renumber(edit positions, new_positions) }
+
+  // Otherwise the keys of everyone who has left would pile up.
+  positions_by_key.retain((_, positions) => not positions.is_empty())
+}
+
+// Returns where each entry has moved to, or none if it was taken out.
+fn close_up<Entry>(edit entries: List<Entry>, is_marked: [Bool]) -> List<Size?> {
+  proved require is_marked.size == entries.size
+
+  var new_positions = List<Size?>(), kept: Size = 0
+  for position, is_removed in is_marked {
+    if is_removed {
+      new_positions.push(none)
+    } else {
+      new_positions.push(kept)
+      entries.swap(kept, position)
+      kept += 1
+    }
+  }
+
+  entries.truncate(kept)
+  new_positions
+}
+
+fn renumber(edit positions: List<Size>, new_positions: [Size?]) {
+  positions = positions.filter_map(position => new_positions[position])
+}
+
 pub fn positions_under(positions_by_key: PositionsByKey, keys: [Text]) -> List<Size> {
   claim every position: Size {
     result.has(position) == keys.any(key => lists(positions_by_key, key, position))

@@ -70,3 +70,84 @@ test "results say when the limit may have hidden a match, on either side" {
   expect from_stored.matches.is_empty() and from_stored.is_truncated()
   expect not from_stored.query.is_truncated and from_stored.truncated_entries == 2
 }
+
+fn roberts() -> Index<Int> {
+  var index = Index<Int>.new(soundex())
+  for at, word in ["Robert", "Rubin", "Rupert"] { _ = index.add(word, at + 1) }
+  index
+}
+
+fn words(index: Index<Int>) -> List<Text> { index.entries.map(entry => entry.word) }
+
+test "a word that's removed is no longer found" {
+  var index = roberts()
+  expect index.remove_where(item => item == 3) == 1
+  expect index.search("Rubbert").matches.map(hit => hit.word) == ["Robert"]
+}
+
+test "if no item passes, nothing is removed" {
+  var index = roberts()
+  expect index.remove_where(item => item == 9) == 0
+  expect index.search("Rubbert").matches.map(hit => hit.word) == ["Robert", "Rupert"]
+
+  var empty = Index<Int>.new(soundex())
+  expect empty.remove_where(_ => true) == 0
+}
+
+test "the entries close up in order, and a word that's added again goes at the end" {
+  var index = roberts()
+  expect index.remove_where(item => item == 1) == 1
+  expect words(index) == ["Rubin", "Rupert"] and found(index, "Ruben") == [2]
+
+  expect index.add("Robert", 1) == :complete
+  expect index.search("Rubbert").matches.map(hit => "{hit.position} {hit.word} {hit.item}")
+    == ["1 Rupert 3", "2 Robert 1"]
+}
+
+test "an item goes under all of its words and keys, even a word with none" {
+  var index = index_of(english(), ["chin", "kin", "shin"])
+  expect index.add("?", 0) == :no_keys and index.add("tough", 0) == :complete
+  expect index.remove_where(item => item == 0) == 3
+  expect words(index) == ["kin", "shin"]
+  expect found(index, "chain") == [1, 2] and found(index, "tuff") == []
+}
+
+test "results are only truncated until the last truncated word is removed" {
+  var index = index_of(english(Options { max_readings: 1 }), ["chin", "sin", "tough"])
+  expect index.remove_where(item => item == 0) == 1
+  expect index.search("sin").truncated_entries == 1
+  expect index.remove_where(item => item == 2) == 1
+  expect not index.search("sin").is_truncated()
+}
+
+test "a removal asks about each entry once, in order" {
+  var index = roberts(), asked = List<Int>()
+  removed = index.remove_where(item => {
+    asked.push(item)
+    asked.size == 2
+  })
+
+  expect removed == 1 and asked == [1, 2, 3] and words(index) == ["Robert", "Rupert"]
+}
+
+type UnknownItem { item: Int }
+
+test "if the test fails, nothing is removed" {
+  var index = roberts()
+  expect index.remove_where(item => if item < 3 {
+    true
+  } else {
+    fail UnknownItem { item }
+  }) fails UnknownItem { item: 3 }
+
+  expect words(index) == ["Robert", "Rubin", "Rupert"] and found(index, "Rubbert") == [1, 3]
+}
+
+unique type Badge { id: Int }
+
+test "an item that can't be copied can be removed" {
+  var index = Index<Badge>.new(soundex())
+  for id, word in ["Robert", "Rupert"] { _ = index.add(word, Badge { id }) }
+  expect index.remove_where(badge => badge.id == 0) == 1
+  expect index.search("Rubbert").matches.map(hit => hit.item.id) == [1]
+}
