@@ -3,7 +3,9 @@
 
 import ./index { Coverage }
 import ./pairing { Pairing, Query, WordPair, is_best_pairing, is_pairing }
-import ./positions { PositionsByKey, count_under, file_under, lists, positions_under }
+import ./positions {
+  PositionsByKey, count_under, file_under, lists, positions_under, remove_marked,
+}
 import ./scheme { Scheme }
 import ./words { Word, words_of }
 
@@ -83,6 +85,18 @@ fn coverage_of(words: [Word]) -> Coverage {
 }
 
 fn any_truncated(words: [Word]) -> Bool { words.any(word => word.encoding.is_truncated) }
+
+// Removes every entry whose item passes the test, and returns how many there were. The test is
+// asked once about each entry, in order. If it fails, nothing is removed.
+pub fn NameIndex.remove_where<Item: Owned, E>(edit self, passes: fn(Item) -> Bool fails E) -> Size
+    fails E {
+  is_marked = @entries.map(entry => passes(entry.item))
+  if not is_marked.has(true) { return 0 }
+
+  remove_marked(edit @entries, edit @positions_by_key, is_marked)
+  @truncated_count = @entries.count(entry => any_truncated(entry.words))
+  is_marked.size - @entries.size
+}
 
 // Finds the entries whose names have a different word for each word of the query, that it shares a
 // key with. With `best`, it returns only that many of the closest.

@@ -165,3 +165,79 @@ test "a tie in order goes by the pairing that's shown" {
   index = index_of(soundex(), ["Lee Ann Lee", "Ann Lee Bo"])
   expect found(index, "Ann Lee") == ["Ann Lee Bo 0", "Lee Ann Lee 0"]
 }
+
+fn numbered(names: [(Str, Int)]) -> NameIndex<Int> {
+  var index = NameIndex<Int>.new(soundex())
+  for (name, item) in names { _ = index.add(name, item) }
+  index
+}
+
+fn john_and_mary() -> NameIndex<Int> {
+  numbered([("John Smith", 1), ("Mary Jones", 2), ("Mary Smith", 2)])
+}
+
+fn stored_names(index: NameIndex<Int>) -> List<Text> { index.entries.map(entry => entry.name) }
+
+test "a person who's stored under several names goes in one call" {
+  var index = john_and_mary()
+  expect index.remove_where(item => item == 2) == 2
+  expect found(index, "Smith") == ["John Smith 0"] and index.search("Smith").total == 1
+  expect found(index, "Mary") == []
+}
+
+test "if no item passes, no name is removed" {
+  var index = john_and_mary(), empty = numbered([])
+  expect index.remove_where(item => item == 9) == 0
+  expect found(index, "Smith") == ["John Smith 0", "Mary Smith 0"]
+  expect empty.remove_where(_ => true) == 0
+}
+
+test "someone else with the same name stays" {
+  var index = numbered([("John Smith", 1), ("John Smith", 2)])
+  expect index.remove_where(item => item == 2) == 1
+  expect index.entries.map(entry => entry.item) == [1]
+}
+
+test "a name with no keys can be removed, and the others close up" {
+  var index = numbered([("Ann Lee", 1), ("Иван", 2), ("Bo Chan", 3)])
+  expect index.remove_where(item => item == 2) == 1
+  expect stored_names(index) == ["Ann Lee", "Bo Chan"]
+  expect index.search("Chan").matches.map(hit => "{hit.position} {hit.name}") == ["1 Bo Chan"]
+  expect index.remove_where(item => item == 2) == 0
+}
+
+test "an index that's been emptied can be filled again" {
+  var index = john_and_mary()
+  expect index.remove_where(_ => true) == 3 and index.entries.is_empty()
+  expect index.add("Jon Smyth", 1) == :complete
+  expect found(index, "John Smith") == ["Jon Smyth 2"]
+}
+
+test "a name that's removed and added again loses a tie that it used to win" {
+  var index = index_of(soundex(), ["Jon Jon", "Jon Jon"])
+  expect index.remove_where(item => item == 0) == 1
+  expect index.add("Jon Jon", 0) == :complete
+  expect index.search("Jon").matches.map(hit => hit.item) == [1, 0]
+}
+
+test "results are only truncated until the last truncated name is removed" {
+  var index = index_of(c_as_k_or_s(Options { max_readings: 2 }), ["Cecil Cecil", "Cox", "Cecil"])
+  expect index.remove_where(item => item == 0) == 1
+  expect index.search("Kox").truncated_entries == 1
+  expect index.remove_where(item => item == 2) == 1
+  expect not index.search("Kox").is_truncated()
+}
+
+type UnknownItem { item: Int }
+
+test "if the test fails, no name is removed" {
+  var index = john_and_mary()
+  expect index.remove_where(item => if item == 1 {
+    true
+  } else {
+    fail UnknownItem { item }
+  }) fails UnknownItem { item: 2 }
+
+  expect stored_names(index) == ["John Smith", "Mary Jones", "Mary Smith"]
+  expect found(index, "Smith") == ["John Smith 0", "Mary Smith 0"]
+}
