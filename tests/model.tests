@@ -145,28 +145,43 @@ fn check_searches(take inputs: Inputs) {
     expect (coverage == :no_keys) == encodings[item].keys.is_empty()
   }
 
-  for i, query in words {
-    var expected = List<(Int, Text)>()
-    for item, word in words {
-      shared_keys = encodings[item].keys.filter(key => encodings[i].keys.has(key))
-      comparison = index.scheme.compare(word.typed, query.typed)
-      expect comparison.shared_keys == shared_keys
-      expect comparison.is_match == (shared_keys.size > 0)
-      if shared_keys.first() is some(key) { expected.push((item, key)) }
+  // This is the model's list of entries. Each round after the first changes it.
+  var items = List.filled_by(words.size, item => item)
+  for round in 0..3 {
+    if round > 0 {
+      leaving = inputs.items(words.size, words.size)
+      expect index.remove_where(item => leaving.has(item)) == items.count(item => leaving.has(item))
+      items = items.filter(item => not leaving.has(item))
+      for item in inputs.items(words.size, 3) {
+        _ = index.add(words[item].typed, item)
+        items.push(item)
+      }
     }
 
-    results = index.search(query.typed)
-    expect results.matches.map(hit => (copy hit.item, "{hit.key}")) == expected
-    expect results.is_truncated() == encodings.any(encoding => encoding.is_truncated)
-    for hit in results.matches {
-      expect hit.word == words[hit.item].typed
-      expect hit.trace() == model_trace(readings[hit.item], options, hit.key)
-      expect hit.query_trace() == model_trace(readings[i], options, hit.key)
+    expect index.entries.map(entry => entry.item) == items
+    for i, query in words {
+      var expected = List<(Int, Int, Text)>()
+      for position, item in items {
+        shared_keys = encodings[item].keys.filter(key => encodings[i].keys.has(key))
+        comparison = index.scheme.compare(words[item].typed, query.typed)
+        expect comparison.shared_keys == shared_keys
+        expect comparison.is_match == (shared_keys.size > 0)
+        if shared_keys.first() is some(key) { expected.push((position, item, key)) }
+      }
+
+      results = index.search(query.typed)
+      expect results.matches.map(hit => (Int(hit.position), copy hit.item, "{hit.key}")) == expected
+      expect results.is_truncated() == ([i] + items).any(item => encodings[item].is_truncated)
+      for hit in results.matches {
+        expect hit.word == words[hit.item].typed
+        expect hit.trace() == model_trace(readings[hit.item], options, hit.key)
+        expect hit.query_trace() == model_trace(readings[i], options, hit.key)
+      }
     }
   }
 }
 
-test "searching and comparing agree with a look at every word" (seed: u64) {
+test "searching and comparing agree with a look at every word, as words come and go" (seed: u64) {
   set_time_limit(120s)
   for alphabet in alphabets { check_searches(Inputs.new(seed, alphabet)) }
 }
@@ -209,15 +224,16 @@ fn model_pairings(query: [ModelWord], stored: [ModelWord]) -> List<(Int, List<In
   pairings
 }
 
-data ModelMatch { item: Int, distance: Int, partners: List<Int> }
+data ModelMatch { item: Int, position: Int, distance: Int, partners: List<Int> }
 
-fn model_matches(query: [ModelWord], names: [List<ModelWord>]) -> List<ModelMatch> {
+// `names` has each item's words, and `items` has the item of each entry.
+fn model_matches(query: [ModelWord], names: [List<ModelWord>], items: [Int]) -> List<ModelMatch> {
   if query.is_empty() { return [] }
 
   var matches = List<ModelMatch>()
-  for item, stored in names {
-    (distance, partners) = model_pairings(query, stored).sorted().first() else continue
-    matches.push(ModelMatch { item, distance, partners })
+  for position, item in items {
+    (distance, partners) = model_pairings(query, names[item]).sorted().first() else continue
+    matches.push(ModelMatch { item, position, distance, partners })
   }
 
   // These are stable, so the last one matters most.
@@ -241,34 +257,60 @@ fn check_name_searches(take inputs: Inputs) {
     expect (coverage == :no_keys) == stored[item].is_empty()
   }
 
-  for best in 0..4 {
-    query = inputs.name(vocabulary, 3)
-    heard = model_words(rules, options, query)
-    expected = model_matches(heard, stored)
-    is_truncated = ([heard] + stored).any(words => words.any(word => word.encoding.is_truncated))
+  // This is the model's list of entries. Each round after the first changes it.
+  var items = List.filled_by(names.size, item => item)
+  for round in 0..3 {
+    if round > 0 {
+      leaving = inputs.items(names.size, names.size)
+      expect index.remove_where(item => leaving.has(item)) == items.count(item => leaving.has(item))
+      items = items.filter(item => not leaving.has(item))
+      for item in inputs.items(names.size, 3) {
+        _ = index.add(names[item].typed, item)
+        items.push(item)
+      }
+    }
 
-    few = index.search(query.typed, best)
-    expect few.matches.map(hit => copy hit.item) == expected.first_items(best).map(hit => hit.item)
-    expect few.total == expected.size and few.is_truncated() == is_truncated
+    expect index.entries.map(entry => entry.item) == items
+    for best in 0..4 {
+      query = inputs.name(vocabulary, 3)
+      heard = model_words(rules, options, query)
+      expected = model_matches(heard, stored, items)
+      is_truncated = ([heard] + items.map(item => stored[item])).any(
+        words => words.any(word => word.encoding.is_truncated)
+      )
 
-    matches = index.search(query.typed).matches
-    expect matches.size == expected.size
-    for rank, hit in matches {
-      partners = hit.pairs.map(pair => Int(pair.position))
-      expect ModelMatch { item: hit.item, distance: hit.distance, partners } == expected[rank]
-      expect hit.name == names[hit.item].typed
-      for at, pair in hit.pairs {
-        partner = stored[hit.item][pair.position]
-        expect pair.query_word == heard[at].typed and pair.word == partner.typed
-        expect model_shared_key(heard[at], partner) == "{pair.key}"
-        expect pair.trace() == model_trace(partner.readings, options, pair.key)
-        expect pair.query_trace() == model_trace(heard[at].readings, options, pair.key)
+      few = index.search(query.typed, best)
+      expect few.matches.map(hit => copy hit.item)
+        == expected.first_items(best).map(hit => hit.item)
+      expect few.total == expected.size and few.is_truncated() == is_truncated
+
+      matches = index.search(query.typed).matches
+      expect matches.size == expected.size
+      for rank, hit in matches {
+        partners = hit.pairs.map(pair => Int(pair.position))
+        expect ModelMatch {
+          item: hit.item,
+          position: hit.position,
+          distance: hit.distance,
+          partners,
+        } == expected[rank]
+
+        expect hit.name == names[hit.item].typed
+        for at, pair in hit.pairs {
+          partner = stored[hit.item][pair.position]
+          expect pair.query_word == heard[at].typed and pair.word == partner.typed
+          expect model_shared_key(heard[at], partner) == "{pair.key}"
+          expect pair.trace() == model_trace(partner.readings, options, pair.key)
+          expect pair.query_trace() == model_trace(heard[at].readings, options, pair.key)
+        }
       }
     }
   }
 }
 
-test "a name search agrees with a look at every pairing of every name" (seed: u64) {
+test "a name search agrees with a look at every pairing of every name, as names come and go" (
+  seed: u64,
+) {
   set_time_limit(120s)
   for alphabet in alphabets { check_name_searches(Inputs.new(seed, alphabet)) }
 }

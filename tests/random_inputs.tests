@@ -113,6 +113,11 @@ pub fn Inputs.name(edit self, words: [Word], most: Int) -> Name {
   name
 }
 
+// Picks up to `most` of the items below `count`, perhaps with repeats.
+pub fn Inputs.items(edit self, count: Int, most: Int) -> List<Int> {
+  List.filled_by(@rng.below(most + 1), _ => @rng.below(count))
+}
+
 pub fn Inputs.rules(edit self) -> List<Rule> {
   List.filled_by(@rng.below(12), _ => Rule {
     letters: @rule_letters(1 + @rng.below(3)),
