@@ -183,3 +183,86 @@ pub fn a_name_search_is_truncated_when_one_of_its_words_is(
 fn has_truncated_word(scheme: Scheme, name: Str) -> Bool {
   words_of(scheme, name).any(word => scheme.encode(word.text).is_truncated)
 }
+
+// A set can stand for any test on an item. So this and the next have the claims of `remove_where`
+// proved for them all.
+pub fn a_removal_takes_out_just_the_words_that_pass(
+  edit stored: Index<Int>,
+  leaving: Set<Int>,
+) -> Size {
+  claim identical(stored.entries, (old stored.entries).filter(entry => not leaving.has(entry.item)))
+  claim result == (old stored.entries).count(entry => leaving.has(entry.item))
+
+  stored.remove_where(item => leaving.has(item))
+}
+
+pub fn a_removal_takes_out_just_the_names_that_pass(
+  edit stored: NameIndex<Int>,
+  leaving: Set<Int>,
+) -> Size {
+  claim identical(stored.entries, (old stored.entries).filter(entry => not leaving.has(entry.item)))
+  claim result == (old stored.entries).count(entry => leaving.has(entry.item))
+
+  stored.remove_where(item => leaving.has(item))
+}
+
+// Nobody who has left can still be found, and nobody else is lost or turns up in their place.
+pub fn a_removal_only_hides_who_left_from_a_word_search(
+  edit stored: Index<Int>,
+  leaving: Set<Int>,
+  query: Str,
+  person: Int,
+) -> Bool {
+  claim result
+
+  was_found = stored.search(query).matches.any(found => found.item == person)
+  _ = stored.remove_where(item => leaving.has(item))
+  is_found = stored.search(query).matches.any(found => found.item == person)
+  is_found == (was_found and not leaving.has(person))
+}
+
+pub fn a_removal_only_hides_who_left_from_a_name_search(
+  edit stored: NameIndex<Int>,
+  leaving: Set<Int>,
+  query: Str,
+  person: Int,
+) -> Bool {
+  claim result
+
+  was_found = finds_by_name(stored, query, person)
+  _ = stored.remove_where(item => leaving.has(item))
+  finds_by_name(stored, query, person) == (was_found and not leaving.has(person))
+}
+
+fn finds_by_name(stored: NameIndex<Int>, query: Str, person: Int) -> Bool {
+  claim result == any entry in stored.entries {
+    entry.item == person and can_pair(words_of(stored.scheme, query), entry.words)
+  }
+
+  stored.search(query).matches.any(found => found.item == person)
+}
+
+pub type UnknownItem { item: Int }
+
+fn is_leaving(item: Int, answers: Map<Int, Bool>) -> Bool {
+  answers.get(item) else fail UnknownItem { item }
+}
+
+// This and the next hold whatever the test had passed before it failed.
+pub fn a_test_that_fails_removes_no_words(
+  edit stored: Index<Int>,
+  answers: Map<Int, Bool>,
+) -> Size {
+  claim if fails { identical(stored, old stored) }
+
+  stored.remove_where(item => is_leaving(item, answers))
+}
+
+pub fn a_test_that_fails_removes_no_names(
+  edit stored: NameIndex<Int>,
+  answers: Map<Int, Bool>,
+) -> Size {
+  claim if fails { identical(stored, old stored) }
+
+  stored.remove_where(item => is_leaving(item, answers))
+}

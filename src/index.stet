@@ -1,6 +1,8 @@
 // Keeps a caller's items under the keys of their words, and finds those that sound like a query.
 
-import ./positions { PositionsByKey, file_under, lists, positions_under, remove_marked }
+import ./positions {
+  PositionsByKey, file_under, lists, positions_under, remove_marked, unmarked_is_filter,
+}
 import ./scheme { Encoding, Scheme, Step, share_a_key }
 
 pub type Index<Item: Owned> {
@@ -84,9 +86,18 @@ fn Index.store(edit self, take entry: Entry<Item>) {
 // asked once about each entry, in order. If it fails, nothing is removed.
 pub fn Index.remove_where<Item: Owned, E>(edit self, passes: fn(Item) -> Bool fails E) -> Size
     fails E {
+  claim if succeeds {
+    identical(@entries, (old @entries).filter(entry => not passes(entry.item)))
+      and result == (old @entries).count(entry => passes(entry.item))
+  }
+
+  claim identical(@scheme, old @scheme)
+  claim if fails or result == 0 { identical(self, old self) }
+
   is_marked = @entries.map(entry => passes(entry.item))
   if not is_marked.has(true) { return 0 }
 
+  proof unmarked_is_filter(@entries, is_marked, entry => passes(entry.item) catch _ { false })
   remove_marked(edit @entries, edit @positions_by_key, is_marked)
   @truncated_count = @entries.count(entry => entry.encoding.is_truncated)
   is_marked.size - @entries.size

@@ -5,6 +5,7 @@ import ./index { Coverage }
 import ./pairing { Pairing, Query, WordPair, is_best_pairing, is_pairing }
 import ./positions {
   PositionsByKey, count_under, file_under, lists, positions_under, remove_marked,
+  unmarked_is_filter,
 }
 import ./scheme { Scheme }
 import ./words { Word, words_of }
@@ -90,9 +91,18 @@ fn any_truncated(words: [Word]) -> Bool { words.any(word => word.encoding.is_tru
 // asked once about each entry, in order. If it fails, nothing is removed.
 pub fn NameIndex.remove_where<Item: Owned, E>(edit self, passes: fn(Item) -> Bool fails E) -> Size
     fails E {
+  claim if succeeds {
+    identical(@entries, (old @entries).filter(entry => not passes(entry.item)))
+      and result == (old @entries).count(entry => passes(entry.item))
+  }
+
+  claim identical(@scheme, old @scheme)
+  claim if fails or result == 0 { identical(self, old self) }
+
   is_marked = @entries.map(entry => passes(entry.item))
   if not is_marked.has(true) { return 0 }
 
+  proof unmarked_is_filter(@entries, is_marked, entry => passes(entry.item) catch _ { false })
   remove_marked(edit @entries, edit @positions_by_key, is_marked)
   @truncated_count = @entries.count(entry => any_truncated(entry.words))
   is_marked.size - @entries.size

@@ -27,6 +27,15 @@ pub fn remove_marked<Entry>(
 ) {
   proved require is_marked.size == entries.size
 
+  spec sources = unmarked(is_marked)
+
+  claim entries.size == sources.size
+  claim every at, source in sources { identical(entries[at], (old entries)[source]) }
+  claim every key: Text, at: Size {
+    lists(positions_by_key, key, at)
+      == (at < sources.size and lists(old positions_by_key, key, sources[at]))
+  }
+
   new_positions = close_up(edit entries, is_marked)
   for _, edit positions in positions_by_key { renumber(edit positions, new_positions) }
 
@@ -38,8 +47,22 @@ pub fn remove_marked<Entry>(
 fn close_up<Entry>(edit entries: List<Entry>, is_marked: [Bool]) -> List<Size?> {
   proved require is_marked.size == entries.size
 
+  spec sources = unmarked(is_marked)
+
+  claim entries.size == sources.size and result.size == is_marked.size
+  claim every at, source in sources { identical(entries[at], (old entries)[source]) }
+  claim are_moves(result, sources)
+
   var new_positions = List<Size?>(), kept: Size = 0
   for position, is_removed in is_marked {
+    spec so_far = unmarked(is_marked[..position])
+
+    invariant kept == so_far.size and new_positions.size == position
+    invariant entries.size == is_marked.size
+    invariant every at, source in so_far { identical(entries[at], (old entries)[source]) }
+    invariant every at in position..entries.size { identical(entries[at], (old entries)[at]) }
+    invariant are_moves(new_positions, so_far)
+
     if is_removed {
       new_positions.push(none)
     } else {
@@ -54,6 +77,10 @@ fn close_up<Entry>(edit entries: List<Entry>, is_marked: [Bool]) -> List<Size?> 
 }
 
 fn renumber(edit positions: List<Size>, new_positions: [Size?]) {
+  claim every at: Size {
+    positions.has(at) == any source in old positions { new_positions[source] == at }
+  }
+
   positions = positions.filter_map(position => new_positions[position])
 }
 
@@ -85,4 +112,46 @@ pub fn count_under(positions_by_key: PositionsByKey, keys: [Text]) -> Int {
 
 pub spec fn lists(positions_by_key: PositionsByKey, key: Text, position: Size) -> Bool {
   positions_by_key.get(key) is some(positions) and positions.has(position)
+}
+
+// The positions that aren't marked, in order.
+pub spec fn unmarked(is_marked: [Bool]) -> [Int] {
+  claim result.size <= is_marked.size
+  claim every position in result { 0 <= position < is_marked.size }
+
+  is_last_marked = is_marked.last() else return []
+  earlier = unmarked(is_marked[..is_marked.size - 1])
+  if is_last_marked { earlier } else { earlier + [is_marked.size - 1] }
+}
+
+// `new_positions` says where each entry went, and `sources` where each came from.
+spec fn are_moves(new_positions: [Size?], sources: [Int]) -> Bool {
+  (every at, source in sources { new_positions.get(source) is some(moved) and moved == at })
+    and every source, moved in new_positions {
+      if moved is some(at) { at < sources.size and sources[at] == source }
+    }
+}
+
+// If the marks are a test's answers, taking out what's marked is a filter.
+pub proof fn unmarked_is_filter<Entry: Exact>(
+  entries: [Entry],
+  is_marked: [Bool],
+  passes: fn(Entry) -> Bool,
+) {
+  require is_marked.size == entries.size
+  require every at, entry in entries { is_marked[at] == passes(entry) }
+
+  spec rest = entries.filter(entry => not passes(entry))
+  spec sources = unmarked(is_marked)
+
+  claim rest.size == entries.size - entries.count(passes)
+  claim rest.size == sources.size
+    and every at, source in sources { identical(rest[at], entries[source]) }
+
+  if entries.size > 0 {
+    last = entries.size - 1
+    unmarked_is_filter(entries[..last], is_marked[..last], passes)
+    filter_join(entries[..last], [entries[last]], entry => not passes(entry))
+    prove identical(entries, entries[..last] + [entries[last]])
+  }
 }
