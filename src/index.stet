@@ -89,18 +89,20 @@ pub fn Index.remove_where<Item: Owned, E>(edit self, passes: fn(Item) -> Bool fa
   claim if succeeds {
     identical(@entries, (old @entries).filter(entry => not passes(entry.item)))
       and result == (old @entries).count(entry => passes(entry.item))
+  } by {
+    unmarked_is_filter(old @entries, entry => passes(entry.item) catch _ { false })
   }
 
   claim identical(@scheme, old @scheme)
   claim if fails or result == 0 { identical(self, old self) }
 
   is_marked = @entries.map(entry => passes(entry.item))
-  if not is_marked.has(true) { return 0 }
+  removed = is_marked.count(is_removed => is_removed)
+  if removed == 0 { return 0 }
 
-  proof unmarked_is_filter(@entries, is_marked, entry => passes(entry.item) catch _ { false })
   remove_marked(edit @entries, edit @positions_by_key, is_marked)
   @truncated_count = @entries.count(entry => entry.encoding.is_truncated)
-  is_marked.size - @entries.size
+  removed
 }
 
 // Finds the entries whose words share a key with the query.

@@ -133,25 +133,18 @@ spec fn are_moves(new_positions: [Size?], sources: [Int]) -> Bool {
 }
 
 // If the marks are a test's answers, taking out what's marked is a filter.
-pub proof fn unmarked_is_filter<Entry: Exact>(
-  entries: [Entry],
-  is_marked: [Bool],
-  passes: fn(Entry) -> Bool,
-) {
-  require is_marked.size == entries.size
-  require every at, entry in entries { is_marked[at] == passes(entry) }
-
+pub proof fn unmarked_is_filter<Entry: Exact>(entries: [Entry], passes: fn(Entry) -> Bool) {
   spec rest = entries.filter(entry => not passes(entry))
-  spec sources = unmarked(is_marked)
+  spec sources = unmarked(entries.map(passes))
 
-  claim rest.size == entries.size - entries.count(passes)
   claim rest.size == sources.size
     and every at, source in sources { identical(rest[at], entries[source]) }
 
   if entries.size > 0 {
     last = entries.size - 1
-    unmarked_is_filter(entries[..last], is_marked[..last], passes)
+    unmarked_is_filter(entries[..last], passes)
     filter_join(entries[..last], [entries[last]], entry => not passes(entry))
     prove identical(entries, entries[..last] + [entries[last]])
+    prove entries.map(passes)[..last] == entries[..last].map(passes)
   }
 }
