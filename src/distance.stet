@@ -13,6 +13,8 @@ pub fn edit_distance(first: [Char], second: [Char]) -> Size {
     var diagonal = replace(edit distances[0], i + 1)
     for j, other in second {
       invariant diagonal == fewest_edits(first[..i], second[..j])
+
+      // Up to j, the distances already take in this letter.
       invariant every k in 0..=j { distances[k] == fewest_edits(first[..i + 1], second[..k]) }
 
       by_replacing = diagonal + if letter == other { 0 } else { 1 }

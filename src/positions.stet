@@ -144,7 +144,5 @@ pub proof fn unmarked_is_filter<Entry: Exact>(entries: [Entry], passes: fn(Entry
     last = entries.size - 1
     unmarked_is_filter(entries[..last], passes)
     filter_join(entries[..last], [entries[last]], entry => not passes(entry))
-    prove identical(entries, entries[..last] + [entries[last]])
-    prove entries.map(passes)[..last] == entries[..last].map(passes)
   }
 }
