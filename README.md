@@ -57,6 +57,30 @@ Smyth, John has id 0 and distance 1: john is John, smith is Smyth
 - **Order.** The least distance comes first. Ties go to the name with fewer words left over, then to one whose pairing keeps the query's order, then to the one added first.
 - **Words are never joined or split.** So here "Vandeusen" doesn't find "van Deusen", and "Brien" doesn't find "O’Brien".
 
+## Removing entries
+Both kinds of index have `remove_where`. It removes every entry whose item passes your test, and returns how many there were.
+
+```stet
+import sound/soundalike { NameIndex, soundex }
+
+fn main() {
+  var people = NameIndex<Int>.new(soundex())
+  for (name, id) in [("Mary Jones", 7), ("John Smith", 8), ("Mary Smith", 7)] {
+    if people.add(name, id) != :complete { Log.line("{name} may be hard to find") }
+  }
+
+  removed = people.remove_where(id => id == 7)
+  Console.print("Removed {removed} entries")
+  for found in people.search("Smith").matches { Console.print("{found.name} has id {found.item}") }
+}
+```
+```text
+Removed 2 entries
+John Smith has id 8
+```
+
+The other entries close up and keep their order, so a `position` from before a removal may now mean another entry. To correct a name, remove it and add the new one, which goes at the end. Each call looks at every entry, so to remove many people, use one test that passes them all, such as `id => leaving.has(id)`.
+
 ## Your own rules
 ```stet
 import sound/soundalike { Options, Rule, Scheme }
@@ -109,10 +133,13 @@ A word is read from left to right, without regard to case, spaces or punctuation
 | `names.add(name, item)` | For a `NameIndex`: `:no_keys` if the name has no words, `:truncated` if any word is, and otherwise `:complete`. The item is stored in any case, in `names.entries`. |
 | `names.search(query)`, `names.search(query, best: n)` | The `matches`, closest first, or only the first n. Also their `total`, and `is_truncated()`, which says that a word of the query or of any stored name has more readings than the limit. Each match has its `item`, `name`, `distance` and `pairs`. |
 | `pair.trace()`, `pair.query_trace()` | There's a pair for each word of the query, in order. These say how the stored `word`, and the `query_word`, got the shared `key`. |
+| `index.remove_where(test)`, `names.remove_where(test)` | The number of entries that were removed, including any with no keys. The test is asked once about each entry's item, in order. If it fails, so does the call, and nothing is removed. |
 
-An index lives in memory and only grows. With Soundex, adding a million words took under a second, and a search of them that found 600 took 70 microseconds. The work for one word grows with its length times the readings that are tried. Only the rules whose letters it holds are tried, so a table can be a whole dictionary: with 130,000 rules, a million words took two seconds.
+An index lives in memory. With Soundex, adding a million words took under a second, and a search of them that found 600 took 70 microseconds. The work for one word grows with its length times the readings that are tried. Only the rules whose letters it holds are tried, so a table can be a whole dictionary: with 130,000 rules, a million words took two seconds.
 
 A name search only looks at the names that have a partner for the query's rarest word. With Soundex, adding a million names of three words took two seconds and 800 MB. A search for a full name then took a quarter of a millisecond, one that found 1,000 took a millisecond, and one that found them all took under half a second. Asking for the best few still ranks every match. Pairing 30 words with 30 that all sound alike took a tenth of a millisecond, and 1,000 with 1,000 took half a second. For one name, the time is at worst its words times the square of the query's, and a pair's distance takes the product of the two words' lengths: two words of 10,000 letters took 0.15 seconds.
+
+With Soundex, removing one of a million names took 0.07 seconds, where building the index again took 2.7. Removing half of them took 0.15 seconds, where building an index of the other half took 1.4. For a million words, those removals took 0.04 and 0.05 seconds, against 1 and 0.5.
 
 ## What's proved
 - **Your rules.** A scheme has the rules and options that you gave it. `Scheme.new` fails exactly when a rule has one of the mistakes above.
@@ -125,12 +152,14 @@ A name search only looks at the names that have a partner for the query's rarest
 - **Finding names.** A name search returns exactly the stored names whose words can be paired with the query's, once each and with the right item. So a name that has any words finds itself. `add` always stores the item, and says exactly when a name has no words or a truncated one. Results are truncated exactly when a word of the query or of a stored name is.
 - **Pairings.** A match shows the pairing with the least total distance, and the earliest of those that tie. Each pair has its two words as written, the first of the stored word's keys that they share, and both words' traces for that key.
 - **The order of names.** Matches come in the order given above. The best n are exactly the first n of them, and the total counts them all. However the words of a name that's left out are paired, it's no closer than one that's shown.
+- **Removing.** In either kind of index, a removal takes out exactly the entries whose items pass the test, keeps the others in order, and reports how many it took out. The scheme stays as it is. If no item passes, or the test fails, nothing changes. All that's proved of searches still holds afterwards, so an item that was removed is never found, and every other is found by the same queries as before.
 
 ### Where the proofs stop
 - Those about names start from the parts that a name is divided into. Where it's divided is only tested. They define a pair's distance by the textbook recurrence for edit distance.
 - They start from a word's letters. Words and rules are proved to be reduced to letters in the same way, but what that does with case, accents and punctuation is only tested. So is which text a rule may not name, and which letters take two places.
 - They hold for every call that returns. That no call panics or runs forever is only tested. At run time, a search checks that each entry it finds is stored and shares a key, and a match or a pair checks that its trace exists. A name search also checks that the words it pairs share a key, and that each chain of changes of partner leads somewhere.
-- Those about an index are for items of type Int. The code never looks at an item.
+- Those about an index are for items of type Int. The code never looks at an item, except to hand it to a removal's test.
+- Which entries a removal takes out is proved for a test that answers from the item alone, as any set of items does. For a test that keeps state or has effects, it's only tested.
 - They take capital letters from Stet's `unicode` package on trust.
 
 ## What's only tested
@@ -139,6 +168,7 @@ A name search only looks at the names that have a partner for the query's rarest
 - That a neighbor with an accent is either refused or never taken for another letter.
 - That the built-in table is Soundex. It's compared with the National Archives' and Knuth's examples, and with the textbook algorithm on random words, every word of three letters and every pattern of five kinds of letter up to six long.
 - Which characters divide a name, which is tried on every character.
-- Large inputs and their speed, in test/large.stet and test/large_names.stet. That includes that a name search doesn't go through every name.
+- That a removal asks about each entry once and in order, passes on its test's failure, and forgets the keys that no entry has any more.
+- Large inputs and their speed, in test/large.stet and test/large_names.stet. That includes that a name search doesn't go through every name, and that a removal is quicker than building again.
 
-As a check on the claims themselves, keys, traces, comparisons and both kinds of search are also compared with a slow model, on random tables and options. Its words have capitals, accents, punctuation, digits and Cyrillic, and its sounds take from one to four bytes. For names, it tries every pairing.
+As a check on the claims themselves, keys, traces, comparisons and both kinds of search are also compared with a slow model, on random tables and options, as entries are removed and added. Its words have capitals, accents, punctuation, digits and Cyrillic, and its sounds take from one to four bytes. For names, it tries every pairing.
