@@ -144,23 +144,24 @@ With Soundex, removing one of a million names took 0.07 seconds, where building 
 ## What's proved
 - **Your rules.** A scheme has the rules and options that you gave it. `Scheme.new` fails exactly when a rule has one of the mistakes above.
 - **The winner.** Every letter of a word is read exactly once, by the longest of your rules that applies there, or the earliest of those that tie.
-- **Keys.** A reading's key is the sounds that it chose from those rules, with unknown letters, merging, the first letter and the length as the options say. A word's keys are those of its first `max_readings` readings, in order and without repeats. It has none if it has no letters, or all of them are skipped.
+- **Keys.** A reading of a word takes one reading from each rule that won. Its key is those sounds, shaped as the options say. A word's keys are those of its first `max_readings` readings, in order and without repeats. It has none if it has no letters, or all of them are skipped.
 - **Matching.** Two words match exactly when they share a key, so their order makes no difference.
-- **Searching.** A search returns exactly the stored entries that `compare` would match with the query, once each and in order, with the right item and the first of the stored word's keys that they share.
+- **Searching.** A search returns exactly the stored entries that `compare` would match with the query, once each and in the order that they were added. Each has the right item, and the first of the stored word's keys that the query shares.
 - **The limit.** A word is reported as truncated exactly when it has more readings than the limit, and a search exactly when the query or some stored word has. So if any readings of two words share a key, `compare` and `search` either match them or warn you. `add` says exactly when a word is truncated or has no keys.
-- **Traces.** A word has a trace for each of its keys and for no others. It shows the first reading that has the key, and each step has the letters that were read, the rule that won, the reading that was chosen and what that added to the key. Together the steps spell the key, apart from its padding. A match's traces are those of the stored word and the query, for its key, by the scheme that the index was made with.
-- **Finding names.** A name search returns exactly the stored names whose words can be paired with the query's, once each and with the right item. So a name that has any words finds itself. `add` always stores the item, and says exactly when a name has no words or a truncated one. Results are truncated exactly when a word of the query or of a stored name is.
+- **Traces.** A word has a trace for each of its keys and for no others. It shows the first reading that has the key. Each step has the letters that were read, the rule that won, the reading that was chosen and what that added to the key. Together the steps spell the key, apart from its padding. A match's two traces show how the stored word and the query got its key.
+- **Finding names.** A name search returns exactly the stored names whose words can be paired with the query's, once each and with the right item. Words with no keys are ignored, so a name finds itself as long as one of its words has a key. `add` always stores the item. It says `:no_keys` exactly when no word has a key, and `:truncated` exactly when some word is truncated. Results are truncated exactly when a word of the query or of a stored name is.
 - **Pairings.** A match shows the pairing with the least total distance, and the earliest of those that tie. Each pair has its two words as written, the first of the stored word's keys that they share, and both words' traces for that key.
-- **The order of names.** Matches come in the order given above. The best n are exactly the first n of them, and the total counts them all. However the words of a name that's left out are paired, it's no closer than one that's shown.
+- **The order of names.** Matches come in the order given under "Full names". The best n are exactly the first n of them, and the total counts them all. No name that's left out is closer than one that's shown.
 - **Removing.** In either kind of index, a removal takes out exactly the entries whose items pass the test, keeps the others in order, and reports how many it took out. The scheme stays as it is. If no item passes, or the test fails, nothing changes. All that's proved of searches still holds afterwards, so an item that was removed is never found, and every other is found by the same queries as before.
 
 ### Where the proofs stop
-- Those about names start from the parts that a name is divided into. Where it's divided is only tested. They define a pair's distance by the textbook recurrence for edit distance.
-- They start from a word's letters. Words and rules are proved to be reduced to letters in the same way, but what that does with case, accents and punctuation is only tested. So is which text a rule may not name, and which letters take two places.
-- They hold for every call that returns. That no call panics or runs forever is only tested. At run time, a search checks that each entry it finds is stored and shares a key, and a match or a pair checks that its trace exists. A name search also checks that the words it pairs share a key, and that each chain of changes of partner leads somewhere.
-- Those about an index are for items of type Int. The code never looks at an item, except to hand it to a removal's test.
-- Which entries a removal takes out is proved for a test that answers from the item alone, as any set of items does. For a test that keeps state or has effects, it's only tested.
-- They take capital letters from Stet's `unicode` package on trust.
+- **In your own project.** The proofs pass in this folder. In a project that adds the package, `stet prove` can't yet repeat a few of them, so `stet release` fails there. REVIEWS.md has the details.
+- **From text to letters.** The proofs start from a word's letters. How case, accents and punctuation are dropped to get those is only tested, and so is which text `Scheme.new` refuses because of that. Capital letters come from Stet's `unicode` package, which is taken on trust.
+- **From a name to words.** Where a name is divided is only tested.
+- **Soundex.** That the built-in table gives the standard codes is only tested.
+- **Panics.** The proofs cover every call that returns. That no call panics or runs forever is only tested. A few things are also checked on every call, and would panic if they were false, such as that a match shares a key with the query and has a trace for it.
+- **Items.** Both indexes are proved with items of type Int. The code never looks at an item, except to hand it to a removal's test.
+- **A removal's test.** Which entries are removed is proved for a test whose answer depends on the item alone. If your test keeps state or has effects, that's only tested.
 
 ## What's only tested
 - Reducing text to its letters. Besides examples, every character below U+20000 is read in either case, whole and in pieces, and a second time.
