@@ -25,3 +25,30 @@ Each of these was tried, and could hurt a user. All but the first follow from RE
 - Items that can't be copied or hold a NaN, a copy of an index, and a removal's test that keeps state or fails partway.
 - A word of three million letters, 400,000 accents on one letter, a million readings, and names of up to 5,000 words. None took three seconds.
 - Removing one, half and all of up to a million entries, with Soundex, with no rules and with rules that branch. Each was over four times as quick as building the whole index had been.
+
+## 2027-01-06, a second review, of commit fa6fd41
+
+### Bugs
+The code hasn't changed since the review above. I didn't try its bug again.
+1. **A rule for the Greek final ς is accepted, and then reads every σ.**
+   - Input: `Scheme.new([Rule { letters: "ς", readings: [""] }], Options {})`, which is meant to let "Κώστας" match "Κώστα". Then `compare("Σάρα", "Άρα")`.
+   - Right answer: an `InvalidRule`. README.md says that `Scheme.new` refuses a rule that "names text that no word holds once it's read". No word holds ς once it's read, just as none holds ß, and a rule for ß is refused. If the rule is accepted, it shouldn't silence the start or the middle of a word, where ς is never written.
+   - What happened: the scheme was built, and the two words match, with no warning. "Σάρα" has the key ΑΡΑ, and "Κώστας" has ΚΩΤΑ, or ΚΏΤΑ with `keep_accents`. A rule for the ending "ος" fires inside "Κοσμάς", and `followed_by: [:one_of("ς")]` fits the σ of "Βασίλης". After a rule for σ, the rule for ς never fires. A rule for the long ſ takes over every s in the same way.
+
+### For the owner to decide
+Each of these was tried, and could hurt a user.
+1. **Some accents count without `keep_accents`.** Library catalogs write "T︠S︡vetaeva" with U+FE20 and U+FE21. If unknown letters are kept, that doesn't match "Tsvetaeva", though the same tie written as U+0361 does. Soundex finds it, at distance 2. The tone mark U+1DC4 stays too, and so does the dot of ज़, which README.md calls an accent, so "जैद" misses "ज़ैद".
+2. **A rule for a Korean letter doesn't fire in a Korean word.** A rule for "ㄱ" is refused, with a message that it's read as "ᄀ". A rule for "ᄀ" is accepted, but doesn't fire in "김", since a whole syllable is one letter. README.md doesn't say so.
+3. **A large table is slow if its rules differ only in context.** With 100,000 rules for single letters, each with four neighbors, adding 20,000 words took 35 seconds. With 10,000 rules it took 0.9. README.md's two seconds for a million words and 130,000 rules needs rules whose letters differ.
+4. **Padding can be taken for a sound.** With `:padded(4, '0')` and "th" read as "0", as in Metaphone, "Ruth" and "Ru" share the key RU00. "B1" and "B100" also share a key. Should a reading that holds the padding be refused?
+5. **A rule put in front of Soundex's loses all its sounds at the start of a word.** With "ph" read as "1", "Philip" still misses "Filip". With "mc" read as "5-2", "McDonald" is M354 and misses "MacDonald", which is M235. That follows from `keep_first_letter`, but README.md's advice on extending Soundex doesn't warn of it.
+6. **Removing nearly everything is slower than indexing the rest.** Removing 99% of a million words took 60 ms, and indexing the other 1% took 12. They break even between 90% and 95%. The ticket lets a removal look at every entry, so I don't count this as a bug.
+
+### What I tried
+- 5,790 real words from the system's locales, in capitals, lower case, title case, NFC and NFD, and as rules. All agreed, apart from the known Turkish ı. Among 400,000 random strings of letters, marks and symbols there was no panic. The differences that I looked at had an extra mark on İ or on a Greek iota subscript.
+- The general, Hebrew, Arabic, Syriac and Thaana marks, each on a Latin letter, and names with initials, brackets and e-mail addresses.
+- An index built as a constant and then copied and edited, an index of indexes, and items that are optional, empty or have a cleanup. Each cleanup ran once. The compiler refuses a removal while a search's results are still in use.
+- Searches from several tasks, and 4,000 on several cores, which gave the same answers as on one.
+- 300,000 turns of adding one name and removing another, removals from an index that had shrunk from a million entries to 100, and searches between adds.
+- 600,000 accents out of order on one letter, and queries of 100,000 words, each well under a second. Pairing 1,000 words that sound alike with 1,000 took 1.5 seconds, and 2,000 with 2,000 took 18, which is about the cubic growth that README.md gives.
+- A caller builds as a library for JavaScript, Wasm and Python. I didn't run those.
