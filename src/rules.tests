@@ -80,3 +80,39 @@ test "a neighbor can list accents first, and vowel signs anywhere" {
   expect places(rule("क", followed_by: [:one_of("अए\u{947}\u{93e}\u{94d}")]), "केकक्") == [0, 3]
   expect places(rule("k", followed_by: [:one_of("e\u{301}")]), "keké") == [2]
 }
+
+fn in_small_letters(text: Str) -> Text { unicode.nfc(unicode.lower_simple(text)) }
+
+// Returns the letters that a rule for this text reads, or none if it's refused.
+fn read_by_rule(written: Str, keep_accents: Bool) -> List<Char>? {
+  patterns = compile([rule(written)], keep_accents) catch _ { return none }
+  patterns[0].letters
+}
+
+// Returns the letters that fit a neighbor with this list, or none if it's refused.
+fn read_by_neighbor(written: Str, keep_accents: Bool) -> List<Char>? {
+  patterns = compile([rule("a", [:one_of(written)])], keep_accents) catch _ { return none }
+  :one_of(letters) = patterns[0].preceded_by[0] else panic("a neighbor keeps its kind")
+  letters
+}
+
+test "whatever character a rule is accepted with, it reads that one, in either case" {
+  set_time_limit(120s)
+  keep_accents = each(false, true)
+  var misread = Set<Char>()
+  for code in 0..0x2_0000 {
+    char = Char.of(u32(code)) else continue
+
+    // A mark may be read differently when it's on a letter.
+    for (written, accepted) in [
+      ("{char}", read_by_rule("{char}", keep_accents)),
+      ("α{char}", read_by_rule("α{char}", keep_accents)),
+      ("{char}", read_by_neighbor("{char}", keep_accents)),
+    ] {
+      letters = accepted else continue
+      if in_small_letters(text_of(letters)) != in_small_letters(written) { misread.add(char) }
+    }
+  }
+
+  expect text_of(misread.keys()) == ""
+}
