@@ -13,6 +13,7 @@ None.
 7. A name search finds every stored name whose words can be paired with the query's, once each, and nothing else.
 8. The best n are exactly the first n of the full order, so no name left out is closer than one that's shown.
 9. A removal takes out exactly the entries whose items pass the test, and reports their number.
+10. A rule that's accepted reads the letters and neighbors that I wrote, in either case, and no others.
 
 ## Other rules that a user would notice
 ### Decided by the owner
@@ -40,6 +41,9 @@ None.
 - ß is always read as ss, ᾳ as αι, and a ligature as its letters.
 - Numerals such as Ⅷ and ², and circled letters, are dropped as symbols. So are the apostrophe ʼ and the Arabic tatweel.
 - Without `keep_accents`, letters such as æ, ð, ø and þ are read as ae, d, o and th, and other scripts' digits as 0 to 9. With it, they're all told apart.
+
+### Rules
+- Besides ς and ſ, the small letters that a rule can't hold include the micro sign µ, Greek symbol forms such as ϑ, and the iota subscript and adscript. Two code points for one accented letter, such as ά with an oxia or a tonos, are the same letter.
 
 ### Full names
 - A name or a query is divided at Unicode's white space and dash punctuation, and at `, . ; : / & ( )`. Nothing else divides, so a soft hyphen, a minus sign and a full-width comma don't.

@@ -56,6 +56,17 @@ fn is_letter(char: Char) -> Bool { unicode.is_letter(char) and char != modifier_
 
 fn is_mark(char: Char) -> Bool { unicode.category(char) is :nonspacing_mark | :spacing_mark }
 
+// Returns true if the text has a small letter that's read as a different small letter, as ς is.
+pub fn has_variant_form(text: Str) -> Bool {
+  not text.is_ascii() and text.chars.any(is_variant_form)
+}
+
+// Cherokee's small letters also change when they're folded, but only into their own capitals.
+fn is_variant_form(char: Char) -> Bool {
+  unicode.fold_char(char) != char
+    and unicode.lower_char(unicode.upper_char(char)) != unicode.lower_char(char)
+}
+
 // Returns true if these are a letter and its accent, as in ẹ́, which has no character of its own.
 // A vowel sign isn't an accent, but a sound in its own right.
 pub fn is_accented_letter(letter: Char, next: Char) -> Bool {

@@ -1,7 +1,7 @@
 // Rules as a caller writes them, and the checked form in which they are matched against a word.
 
 import unicode
-import ./letters { is_accented_letter, letters_of, text_of }
+import ./letters { has_variant_form, is_accented_letter, letters_of, text_of }
 
 // Says how some letters sound when they have certain neighbors.
 pub data Rule {
@@ -123,14 +123,14 @@ fn listed_letters(written: Str, keep_accents: Bool) -> List<Char> fails Flaw {
 }
 
 // Only case is forgiven. If a rule for "ç" were turned into one for "c", as a word is, it would
-// take over every plain c.
+// take over every plain c, and one for "ς" would take over every σ.
 fn checked_letters(written: Str, keep_accents: Bool) -> List<Char> fails Flaw {
   claim succeeds == is_read_as_written(written, keep_accents)
   claim if succeeds { result == letters_of(written, keep_accents) }
 
   letters = letters_of(written, keep_accents)
   read_as = text_of(letters)
-  if read_as != unicode.nfc(unicode.fold_simple(written)) {
+  if read_as != unicode.nfc(unicode.fold_simple(written)) or has_variant_form(written) {
     fail :never_in_a_word(Misspelling { written, read_as })
   }
 
@@ -214,6 +214,7 @@ spec fn is_list_of_letters(text: Str, keep_accents: Bool) -> Bool {
 
 spec fn is_read_as_written(text: Str, keep_accents: Bool) -> Bool {
   text_of(letters_of(text, keep_accents)) == unicode.nfc(unicode.fold_simple(text))
+    and not has_variant_form(text)
 }
 
 // The patterns are the caller's rules, in the caller's order, with the same contexts and readings.

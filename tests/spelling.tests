@@ -20,6 +20,13 @@ test "a rule can't hold a small letter that's read as another" {
     == `rule 0 has "σς", which in a word is read as "σσ"`
 }
 
+test "nor can it hold an iota that's written under or beside a letter" {
+  keep_accents = each(false, true)
+  iota = each("\u{345}", "\u{1fbe}")
+  expect refusal(rule(iota, ""), keep_accents)
+    == "rule 0 has \"{iota}\", which in a word is read as \"ι\""
+}
+
 test "a rule can hold capitals, and small letters that are read as their own capitals" {
   expect refusal(rule(each("ΟΣ", "ϴ", "Ꭰ", "ꭰ"), ""), each(false, true)) == "accepted"
 }
