@@ -94,6 +94,18 @@ test "words are never joined or split" {
   expect found(index, "van Deusen") == ["van Deusen 0"]
 }
 
+test "other scripts' punctuation divides a name, but the Catalan middle dot doesn't" {
+  index = index_of(Scheme.new([]), ["ジョン・スミス", "حسن،علي", "Gal·la Puig"])
+  expect found(index, "スミス") == ["ジョン・スミス 0"]
+  expect found(index, "علي") == ["حسن،علي 0"]
+  expect found(index, "Galla") == ["Gal·la Puig 0"] and found(index, "Gal") == []
+}
+
+test "full-width signs divide both names and queries" {
+  expect found(index_of(soundex(), ["Smith，Mary"]), each("Smith", "Mary")) == ["Smith，Mary 0"]
+  expect found(index_of(soundex(), ["Mary Smith"]), "Smith（Mary）") == ["Mary Smith 0"]
+}
+
 test "a distance counts accents if they're kept, and letters that are skipped" {
   keep_accents = each(false, true)
   scheme = Scheme.new(soundex().rules, Options { ..soundex().options, keep_accents })
