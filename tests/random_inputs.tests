@@ -38,7 +38,7 @@ pub const alphabets: List<Alphabet> = [
       letter("ж", ["Ж"]),
     ],
     sounds: "Жʃ𐐀-",
-    punctuation: "'—🙂\u{a0}",
+    punctuation: "'—·🙂\u{a0}",
   },
 ]
 
@@ -57,7 +57,23 @@ pub data Word { typed: Text, letters: List<Char> }
 pub data Name { typed: Text, words: List<Word> }
 
 // These include every one that's in an alphabet's punctuation.
-const dividers: List<Text> = [" ", "\t", "\u{a0}", "-", "—", ".", "/", ":", ", ", " & "]
+const dividers: List<Text> = [
+  " ",
+  "\t",
+  "\u{a0}",
+  "-",
+  "—",
+  ".",
+  "/",
+  ":",
+  ", ",
+  " & ",
+  "，",
+  "（",
+  "・",
+  "。",
+  "\u{60c}",
+]
 
 pub type Inputs { rng: random.Rng, alphabet: Alphabet, pub readonly options: Options }
 
