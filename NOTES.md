@@ -46,7 +46,7 @@ None.
 - Besides ς and ſ, the small letters that a rule can't hold include the micro sign µ, Greek symbol forms such as ϑ, and the iota subscript and adscript. Two code points for one accented letter, such as ά with an oxia or a tonos, are the same letter.
 
 ### Full names
-- A name or a query is divided at Unicode's white space and dash punctuation, and at `, . ; : / & ( )`. Nothing else divides, so a soft hyphen, a minus sign and a full-width comma don't.
+- A name or a query is divided at Unicode's white space and dash punctuation, and at the signs that README.md lists. Nothing else divides, so a soft hyphen, a minus sign and the half-width ideographic comma U+FF64 don't.
 - Each word is encoded alone, with its own edges and its own limit on readings. So an accent that follows a divider starts the next word.
 - A word with no keys is ignored, and isn't counted as left over. A silent word has the empty key, so it does count.
 - Adding always stores the item. It reports no keys if the name has no words, truncated if any word is, and otherwise complete.

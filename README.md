@@ -51,11 +51,12 @@ John Paul Smith has id 1 and distance 0: john is John, smith is Smith
 Smyth, John has id 0 and distance 1: john is John, smith is Smyth
 ```
 
-- **Words.** A name or a query is divided at white space, at dashes and at `, . ; : / & ( )`. Each word is encoded alone, and one with no keys is ignored.
+- **Words.** A name or a query is divided at white space, at dashes, at `, . ; : / & ( )` and at their full-width forms `，．；：／＆（）`. It's also divided at the Japanese middle dots (U+30FB, U+FF65), the ideographic comma and full stop (U+3001, U+3002) and the Arabic comma and semicolon (U+060C, U+061B). Each word is encoded alone, and one with no keys is ignored.
 - **Matching.** Each word of the query needs a different word of the name that it shares a key with, in any order. The name may have words left over. A query with no words finds nothing.
 - **Distance.** A pair's distance is the fewest insertions, deletions and replacements of one letter that turn one word into the other. Case and punctuation don't count, and accents only do with `keep_accents`. A match uses the pairing with the least total. In a tie, the query's first word takes the earliest stored word that it can, then the second, and so on.
 - **Order.** The least distance comes first. Ties go to the name with fewer words left over, then to one whose pairing keeps the query's order, then to the one added first.
 - **Words are never joined or split.** So here "Vandeusen" doesn't find "van Deusen", and "Brien" doesn't find "O’Brien".
+- **The middle dot U+00B7 doesn't divide,** since it stands inside Catalan names such as "Gal·la". So "史密斯" doesn't find the Chinese "约翰·史密斯", unless you replace the dot with a space first.
 
 ## Removing entries
 Both kinds of index have `remove_where`. It removes every entry whose item passes your test, and returns how many there were.

@@ -37,9 +37,14 @@ pub fn words_of(scheme: Scheme, name: Str) -> List<Word> {
 
 fn parts_of(name: Str) -> List<Str> { unicode.split_where(name, is_divider) }
 
+// The middle dot U+00B7 divides Chinese names, but isn't here, as it stands inside Catalan ones.
 fn is_divider(char: Char) -> Bool {
   char.is_space()
     or char is ',' | '.' | ';' | ':' | '/' | '&' | '(' | ')'
+    or char is '，' | '．' | '；' | '：' | '\u{ff0f}' | '＆' | '（' | '）'  // The same, full-width.
+    or char is '\u{30fb}' | '\u{ff65}'  // These are the Japanese middle dots.
+    or char is '、' | '。'
+    or char is '\u{60c}' | '\u{61b}'  // These are the Arabic comma and semicolon.
     or unicode.category(char) is :dash_punctuation
 }
 
