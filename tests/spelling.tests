@@ -36,3 +36,43 @@ test "a rule for a final sigma asks for the edge" {
   expect scheme.encode(each("Κώστας", "ΚΩΣΤΑΣ", "Κώστα")).keys == ["ΚΩΣΤΑ"]
   expect not scheme.compare("Σάρα", "Άρα").is_match
 }
+
+// Says whether the rule reads the start of the word.
+fn fires(only: Rule, word: Str, keep_accents: Bool) -> Bool {
+  Scheme.new([only], Options { keep_accents }).encode(word).keys[0].starts_with(only.readings[0])
+}
+
+// Bengali's vowel signs e and aa, U+09C7 and U+09BE, join into its o, U+09CB.
+test "a neighbor can't list characters that would join into one" {
+  listed = "\u{9bf}\u{9c7}\u{9be}"
+  neighbor = each(Neighbor.one_of(listed), Neighbor.none_of(listed))
+  expect refusal(rule("ক", "X", [neighbor]), each(false, true))
+    == "rule 0 has a neighbor that lists characters which would join into \"\u{9cb}\""
+      + " (reorder them, or write the joined letter as one character)"
+}
+
+test "in another order, each of them is a neighbor" {
+  keep_accents = each(false, true)
+  reordered = rule("ক", "X", [:one_of("\u{9be}\u{9bf}\u{9c7}")])
+  expect fires(reordered, each("কি", "কে", "কা"), keep_accents)
+  expect not fires(reordered, "ক\u{9cb}", keep_accents)
+}
+
+test "they still join in a word, and in a rule's own letters" {
+  keep_accents = each(false, true)
+  word = each("ক\u{9cb}", "ক\u{9c7}\u{9be}")
+  expect fires(rule("ক", "X", [:one_of("\u{9cb}")]), word, keep_accents)
+  expect fires(rule("ক\u{9c7}\u{9be}", "X"), word, keep_accents)
+}
+
+test "a neighbor can list a letter and its accents" {
+  scheme = Scheme.new([rule("c", "S", [:one_of("e\u{301}")])], Options { keep_accents: true })
+  expect scheme.encode("cé").keys == ["SÉ"] and scheme.encode("ce").keys == ["CE"]
+  expect fires(rule("c", "S", [:one_of("E\u{302}\u{323}")]), "cệ", true)
+}
+
+test "a rule's letters and a neighbor's list may begin with a mark" {
+  before_acute = rule("ẹ", "X", [:one_of("\u{301}")])
+  expect fires(before_acute, "ẹ\u{301}", true) and not fires(before_acute, "ẹ", true)
+  expect Scheme.new([rule("\u{9be}", "A")]).encode("কা").keys == ["কA"]
+}
