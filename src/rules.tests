@@ -116,3 +116,53 @@ test "whatever character a rule is accepted with, it reads that one, in either c
 
   expect text_of(misread.keys()) == ""
 }
+
+// These are all the accents that Unicode joins to a letter: the general ones, the Arabic madda and
+// hamzas, the Devanagari and Kaithi nuktas, and the Japanese voicing marks.
+fn is_joining_accent(char: Char) -> Bool {
+  Int(char) is 0x300..=0x36f | 0x653..=0x655 | 0x93c | 0x110ba | 0x3099..=0x309a
+}
+
+// Returns each letter that a rule may hold, and that Unicode makes by joining characters.
+fn joined_letters(keep_accents: Bool) -> List<Char> {
+  List
+    .filled_by(0x2_0000, code => Char.of(u32(code)))
+    .filter_map(char => char)
+    .filter(char => unicode.nfd("{char}").char_count() > 1)
+    .filter(char => read_by_rule("{char}", keep_accents) is some(letters) and letters == [char])
+}
+
+test "a list of any letter's pieces is refused, or else fits just what it lists" {
+  set_time_limit(120s)
+  keep_accents = each(false, true)
+  for whole in joined_letters(keep_accents) {
+    pieces = unicode.nfd("{whole}").char_list()
+    expect read_by_neighbor("{whole}", keep_accents) == [whole]
+    if unicode.is_letter(pieces[0]) and pieces[1..].all(is_joining_accent) {
+      expect read_by_neighbor(text_of(pieces), keep_accents) == [whole]
+      continue
+    }
+
+    last = pieces[pieces.size - 1]
+    start = unicode.nfc(text_of(pieces[..pieces.size - 1]))
+
+    // Some pieces join even across another mark, such as the Vedic tone U+0951.
+    lists: List<Text> = [
+      text_of(pieces),
+      text_of(pieces.reversed()),
+      "a{start}{last}b",
+      "{start}\u{951}{last}",
+      "{whole}{start}{last}",
+      "{last}{start}{last}{start}",
+    ]
+
+    for listed in lists {
+      if read_by_neighbor(listed, keep_accents) is some(letters) {
+        expect letters.sorted() == listed.char_list().sorted()
+      }
+    }
+
+    apart = "{start}\u{93e}{last}"
+    expect read_by_neighbor(apart, keep_accents) == apart.char_list()
+  }
+}
