@@ -76,6 +76,29 @@ pub fn is_accented_letter(letter: Char, next: Char) -> Bool {
       or diacritics.chunks(2).any(range => range[0] <= Int(next) <= range[1]))
 }
 
+// Given the letters that a text is read as, returns the first that was made by joining some of its
+// characters, other than a letter and its accents. Characters needn't be side by side to join, so
+// this looks for a letter that's read more often than it was written.
+pub fn joined_letter(written: Str, letters: [Char]) -> Char? {
+  if written.is_ascii() or written.char_list() == letters { return none }
+
+  var unused = Map<Char, Int>()
+  for char in written.chars { unused.increment(char) }
+  for letter in letters {
+    edit count = unused.get_or_insert(letter, 0)
+    count -= 1
+    if count < 0 and is_compound(letter) { return letter }
+  }
+
+  none
+}
+
+// Returns true for a letter such as a Korean syllable, whose pieces are sounds in their own right.
+fn is_compound(letter: Char) -> Bool {
+  pieces = unicode.nfd("{letter}").char_list()
+  pieces[1..].any(piece => not is_accented_letter(pieces[0], piece))
+}
+
 pub fn text_of(letters: [Char]) -> Text {
   claim result.bytes == bytes_of(letters)
   claim result.chars.remaining() == letters

@@ -1,7 +1,7 @@
 // Rules as a caller writes them, and the checked form in which they are matched against a word.
 
 import unicode
-import ./letters { has_variant_form, is_accented_letter, letters_of, text_of }
+import ./letters { has_variant_form, is_accented_letter, joined_letter, letters_of, text_of }
 
 // Says how some letters sound when they have certain neighbors.
 pub data Rule {
@@ -26,6 +26,7 @@ pub type Flaw =
   | empty_neighbor
   | never_in_a_word(Misspelling)
   | two_places(Text)
+  | would_join(Text)
 
 // The rule says `written`, but in a word that text is turned into `read_as` before rules see it.
 pub data Misspelling { written: Text, read_as: Text }
@@ -41,6 +42,9 @@ InvalidRule is Shown {
       :two_places(letter) =>
         "rule {@rule} has a neighbor that lists \"{letter}\", which takes two places in a word"
           + " (to list an accent by itself, put it first)"
+      :would_join(letter) =>
+        "rule {@rule} has a neighbor that lists characters which would join into \"{letter}\""
+          + " (reorder them, or write the joined letter as one character)"
     }
   }
 }
@@ -107,7 +111,8 @@ fn condition_of(neighbor: Neighbor, keep_accents: Bool) -> Condition fails Flaw 
 }
 
 // A neighbor is one place. If ẹ́ were listed as its two characters, it would also stand for a bare
-// ẹ, and for the accent on any other letter.
+// ẹ, and for the accent on any other letter. If two vowel signs in a list were joined, as they are
+// in a word, it would stand for a third and for neither of them.
 fn listed_letters(written: Str, keep_accents: Bool) -> List<Char> fails Flaw {
   claim succeeds == is_list_of_letters(written, keep_accents)
   claim if succeeds { result == letters_of(written, keep_accents) }
@@ -119,6 +124,7 @@ fn listed_letters(written: Str, keep_accents: Bool) -> List<Char> fails Flaw {
     }
   }
 
+  if joined_letter(written, letters) is some(joined) { fail :would_join("{joined}") }
   letters
 }
 
@@ -209,6 +215,7 @@ spec fn is_valid_neighbor(neighbor: Neighbor, keep_accents: Bool) -> Bool {
 spec fn is_list_of_letters(text: Str, keep_accents: Bool) -> Bool {
   letters = letters_of(text, keep_accents)
   is_read_as_written(text, keep_accents)
+    and joined_letter(text, letters) is none
     and every i in 1..letters.size { not is_accented_letter(letters[i - 1], letters[i]) }
 }
 
