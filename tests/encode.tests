@@ -50,6 +50,19 @@ test "a scheme can tell accented letters apart" {
   expect Scheme.new(rules) fails InvalidRule { rule: 0, .. }
 }
 
+test "library ties and tone marks are accents" {
+  expect Scheme.new([]).encode("T\u{fe20}S\u{fe21}vetaeva").keys == ["TSVETAEVA"]
+  expect Scheme.new([]).encode("Ade\u{1dc4}").keys == ["ADE"]
+
+  accented = Scheme.new([], Options { keep_accents: true })
+  expect not accented.compare("T\u{fe20}S\u{fe21}vetaeva", "Tsvetaeva").is_match
+}
+
+test "an iota subscript and a nukta count even when accents don't" {
+  expect Scheme.new([]).encode("ᾳ").keys == ["ΑΙ"]
+  expect not Scheme.new([]).compare("जैद", "ज\u{93c}\u{948}द").is_match
+}
+
 // Says whether the scheme is accepted, and takes `other` for the neighbor that's listed.
 fn is_mistaken_for(other: Str, listed: Str, options: Options) -> Bool {
   rules: List<Rule> = [

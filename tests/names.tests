@@ -113,6 +113,11 @@ test "a distance counts accents if they're kept, and letters that are skipped" {
     == [if keep_accents { "Müller 2" } else { "Müller 1" }]
 }
 
+test "a name finds its library spelling, at no distance" {
+  name = "T\u{fe20}S\u{fe21}vetaeva"
+  expect found(index_of(soundex(), [name]), "Tsvetaeva") == ["{name} 0"]
+}
+
 test "results say when a stored word or one of the query's was truncated" {
   var index = index_of(c_as_k_or_s(Options { max_readings: 2 }), ["Cal Cox"])
   expect found(index, "Kox") == ["Cal Cox 1"] and not index.search("Kox").is_truncated()
