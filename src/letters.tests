@@ -16,6 +16,24 @@ test "accents are dropped unless they are asked for" {
   expect plain("Sæþór") == "saethor" and accented("Sæþór") == "sæþór"
 }
 
+// These are Unicode's five blocks of combining marks that belong to no one script.
+test "every general accent counts if accents are kept, and otherwise makes no difference" {
+  (first, last) =
+    each((0x300, 0x36f), (0x1ab0, 0x1aff), (0x1dc0, 0x1dff), (0x20d0, 0x20ff), (0xfe20, 0xfe2f))
+  for code in first..=last {
+    mark = try Char.of(u32(code))
+    if mark == '\u{345}' { continue }  // This is read as the letter iota.
+
+    for (start, end) in [("T", "s"), ("é", ""), ("й", "я"), ("2", "b"), ("क", "\u{93e}")] {
+      expect plain("{start}{mark}{end}") == plain("{start}{end}")
+    }
+
+    if is_mark(mark) and not unicode.is_default_ignorable(mark) {
+      expect accented("q{mark}") == unicode.nfc("q{mark}")
+    }
+  }
+}
+
 test "it doesn't matter how a letter was typed" {
   expect accented("E\u{301}") == "é"
   expect accented(each("ǰ", "J\u{30c}")) == "ǰ"  // Folding its case takes this one apart.
