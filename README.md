@@ -111,12 +111,12 @@ A word is read from left to right, without regard to case, spaces or punctuation
 - **Readings.** Each character of a reading is one sound class. `""` is silent. `"-"` is silent too, but keeps the sounds on either side from merging.
 - **Context.** `preceded_by` and `followed_by` list one neighbor for each place, in the order of the word: `:one_of("ei")`, `:none_of("ei")`, `:any_letter` or `:edge`. An edge also satisfies `:none_of`. So `followed_by: [:one_of("e"), :edge]` means "before a final e".
 - **A final sigma.** In a word, ς is read as σ. So write its rule for a σ at the edge: `Rule { letters: "σ", followed_by: [:edge], readings: [""] }`.
-- **Mistakes.** `Scheme.new` fails with an `InvalidRule` if a rule has no letters or no readings, has a neighbor that lists no letters, or names text that no word holds once it's read, such as `o'`, or `ç` without `keep_accents`. That includes a small letter that's read as a different one, such as `ς` or `ſ`, though capitals are fine. It also fails if a neighbor lists a letter such as `ẹ́` or `ज़`, which Unicode only has as two characters. That takes two places, so give the letter and its accent a neighbor each. To list an accent by itself, put it first. Lastly, it fails if characters in a neighbor's list would join into one, as the Bengali vowel signs e and aa join into o, unless they're a letter and its accents. Reorder them, or write the joined letter as one character. In a word, and in a rule's own `letters`, they do join.
+- **Mistakes.** `Scheme.new` fails with an `InvalidRule` if a rule has no letters or no readings, has a neighbor that lists no letters, or names text that no word holds once it's read, such as `o'`, or `ç` without `keep_accents`. That includes a small letter that's read as a different one, such as `ς` or `ſ`, though capitals are fine. It also fails if a neighbor lists a letter such as `ẹ́` or `ज़`, which Unicode only has as two characters. That takes two places, so give the letter and its mark a neighbor each. To list such a mark by itself, put it first. Lastly, it fails if characters in a neighbor's list would join into one, as the Bengali vowel signs e and aa join into o, unless they're a letter and its accents. Reorder them, or write the joined letter as one character. In a word, and in a rule's own `letters`, they do join.
 
 | Option | Default | What it does |
 |-|-|-|
 | `max_readings` | 64 | Limits how many readings of a word become keys. A word's readings are all the combinations of its rules' readings. |
-| `keep_accents` | false | Tells é from e, and þ from th. |
+| `keep_accents` | false | Tells é from e, and þ from th. Accents include the library ties U+FE20 and U+FE21, and the other marks in U+1AB0–1AFF, U+1DC0–1DFF, U+20D0–20FF and U+FE20–FE2F. Vowel signs, such as that of कि, count even without this option, and so does the dot of ज़. |
 | `unknown_letters` | `:keep` | A letter or digit that no rule reads stands for itself, as a capital, so an x with no rule sounds like the reading `"X"`. With `:skip` it's left out. |
 | `merge_repeats` | false | Writes a run of one sound once. |
 | `keep_first_letter` | false | Starts the key with the word's first letter, in place of the first rule's sounds. |

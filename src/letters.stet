@@ -19,8 +19,8 @@ pub fn letters_of(word: Str, keep_accents: Bool) -> List<Char> {
 
   // Symbols are dropped first, or normalizing would spell ™ as two letters. Normalizing and folding
   // can each leave work for the other, and can bring in punctuation, as with ŀ.
-  normal = unicode.nfkc(fold_case(unicode.nfkc(only_letters(word))))
-  only_letters(if keep_accents { normal } else { drop_accents(normal) }).char_list()
+  normal = unicode.nfkc(fold_case(unicode.nfkc(only_letters(word, keep_accents))))
+  only_letters(if keep_accents { normal } else { drop_accents(normal) }, keep_accents).char_list()
 }
 
 // Unicode folds İ to an i with a second dot, which would keep "İpek" from matching "ipek".
@@ -41,15 +41,21 @@ fn ascii_letters(word: [u8]) -> List<Char> {
 
 // Marks count, because many scripts write their vowels with them. But one that's on a space or a
 // symbol goes with it, or it would become an accent on the letter before.
-fn only_letters(text: Str) -> Text {
+fn only_letters(text: Str, keep_accents: Bool) -> Text {
   var kept = "", is_kept = true
   for char in text.chars {
     if unicode.is_default_ignorable(char) or char == tatweel { continue }
+    if not keep_accents and is_rare_accent(char) { continue }
     is_kept = is_letter(char) or unicode.is_digit(char) or (is_kept and is_mark(char))
     if is_kept { kept.push_char(char) }
   }
 
   kept
+}
+
+// text_search drops the accents from U+0300 to U+036F, but not those of these later blocks.
+fn is_rare_accent(char: Char) -> Bool {
+  Int(char) is 0x1ab0..=0x1aff | 0x1dc0..=0x1dff | 0x20d0..=0x20ff | 0xfe20..=0xfe2f
 }
 
 fn is_letter(char: Char) -> Bool { unicode.is_letter(char) and char != modifier_apostrophe }
