@@ -42,6 +42,14 @@ test "a word of which nothing is read has no keys" {
   expect english(Options { unknown_letters: :skip }).encode("Иван") == nothing
 }
 
+test "a mark with no letter before it is dropped" {
+  accented = Scheme.new([], Options { keep_accents: true })
+  expect accented.encode("\u{301}").keys == []
+    and not accented.compare("\u{301}", "\u{301}").is_match
+  expect accented.encode("\u{301}a").keys == ["A"]
+  expect Scheme.new([], Options { keep_accents: each(false, true) }).encode("\u{9be}").keys == []
+}
+
 test "a silent word has the empty key" { expect english().encode("eye").keys == [""] }
 
 test "a scheme can tell accented letters apart" {

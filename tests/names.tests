@@ -118,6 +118,13 @@ test "a name finds its library spelling, at no distance" {
   expect found(index_of(soundex(), [name]), "Tsvetaeva") == ["{name} 0"]
 }
 
+test "a mark just after a divider is dropped" {
+  index =
+    index_of(Scheme.new([], Options { keep_accents: true }), ["Ann \u{301}", "Ann \u{301}Lee"])
+  expect found(index, "\u{301}") == []
+  expect found(index, "Lee") == ["Ann \u{301}Lee 0"]
+}
+
 test "results say when a stored word or one of the query's was truncated" {
   var index = index_of(c_as_k_or_s(Options { max_readings: 2 }), ["Cal Cox"])
   expect found(index, "Kox") == ["Cal Cox 1"] and not index.search("Kox").is_truncated()
