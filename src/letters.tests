@@ -49,6 +49,19 @@ test "a mark on a space or a symbol is dropped with it" {
   expect accented("e\u{200d}\u{301}") == "é"
 }
 
+// Some characters vanish, and some letters turn into marks.
+test "whatever a word starts with, it's read as after a space, and never starts with a mark" {
+  set_time_limit(120s)
+  keep_accents = each(false, true)
+  for code in 0..0x2_0000 {
+    char = Char.of(u32(code)) else continue
+    word = "{char}\u{301}\u{93e}b"
+    letters = letters_of(word, keep_accents)
+    expect not is_mark(letters[0])
+    expect letters == letters_of(" {word}", keep_accents)
+  }
+}
+
 test "a mark on a tatweel belongs to the letter that it stretches" {
   expect accented("ب\u{640}\u{64e}") == "ب\u{64e}"
   expect accented("ب\u{651}\u{640}\u{64e}") == accented("ب\u{651}\u{64e}")
