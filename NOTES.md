@@ -37,7 +37,7 @@ None.
 - `keep_first_letter` keeps the first letter that isn't skipped, so the Soundex code of "3M" is M000.
 - A letter that's skipped is still a neighbor, so in "2a" the a isn't at an edge.
 - Adding the same word or item twice stores it twice.
-- An accent on a space or a symbol is dropped with it.
+- An accent on a space or a symbol is dropped with it. Whatever the options, so is any mark with no letter or digit before it in its word. That includes a letter that's read as a mark, such as the half-width voicing sign U+FF9E.
 - ß is always read as ss, ᾳ as αι, and a ligature as its letters.
 - Numerals such as Ⅷ and ², and circled letters, are dropped as symbols. So are the apostrophe ʼ and the Arabic tatweel.
 - Without `keep_accents`, letters such as æ, ð, ø and þ are read as ae, d, o and th, and other scripts' digits as 0 to 9. With it, they're all told apart.
@@ -47,7 +47,7 @@ None.
 
 ### Full names
 - A name or a query is divided at Unicode's white space and dash punctuation, and at the signs that README.md lists. Nothing else divides, so a soft hyphen, a minus sign and the half-width ideographic comma U+FF64 don't.
-- Each word is encoded alone, with its own edges and its own limit on readings. So an accent that follows a divider starts the next word.
+- Each word is encoded alone, with its own edges and its own limit on readings. So a mark just after a divider is dropped, though a pair still shows it in the word as written.
 - A word with no keys is ignored, and isn't counted as left over. A silent word has the empty key, so it does count.
 - Adding always stores the item. It reports no keys if the name has no words, truncated if any word is, and otherwise complete.
 - A name matches when each word of the query can be paired with a different word of the name that it shares a key with, in any order. A query with no words finds nothing.

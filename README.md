@@ -106,7 +106,7 @@ true
 [ch→K (rule 2), r→R (no rule), i→I (no rule), s→S (no rule)]
 ```
 
-A word is read from left to right, without regard to case, spaces or punctuation. At each place the rule with the most `letters` that applies wins, and the earliest wins a tie. Context doesn't add to a rule's length, so put a special case before the general one. A rule that an earlier one hides is legal, and never fires. So to extend Soundex, put your own rules in front of its rules, as in `Scheme.new(my_rules + soundex().rules, soundex().options)`. Rules are numbered from 0.
+A word is read from left to right, without regard to case, spaces or punctuation. A mark with no letter or digit before it in its word is dropped, though a rule's letters or a neighbor's list may begin with one. At each place the rule with the most `letters` that applies wins, and the earliest wins a tie. Context doesn't add to a rule's length, so put a special case before the general one. A rule that an earlier one hides is legal, and never fires. So to extend Soundex, put your own rules in front of its rules, as in `Scheme.new(my_rules + soundex().rules, soundex().options)`. Rules are numbered from 0.
 
 - **Readings.** Each character of a reading is one sound class. `""` is silent. `"-"` is silent too, but keeps the sounds on either side from merging.
 - **Context.** `preceded_by` and `followed_by` list one neighbor for each place, in the order of the word: `:one_of("ei")`, `:none_of("ei")`, `:any_letter` or `:edge`. An edge also satisfies `:none_of`. So `followed_by: [:one_of("e"), :edge]` means "before a final e".

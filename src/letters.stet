@@ -23,6 +23,16 @@ pub fn letters_of(word: Str, keep_accents: Bool) -> List<Char> {
   only_letters(if keep_accents { normal } else { drop_accents(normal) }, keep_accents).char_list()
 }
 
+// Reads the text of a rule. That may stand for the middle of a word, and so begin with a mark. It's
+// read after a digit, which keeps such a mark and never joins with it.
+pub fn rule_letters_of(text: Str, keep_accents: Bool) -> List<Char> {
+  if text.is_ascii() { return ascii_letters(text) }
+
+  var letters = letters_of("0{text}", keep_accents)
+  _ = letters.remove(0)
+  letters
+}
+
 // Unicode folds İ to an i with a second dot, which would keep "İpek" from matching "ipek".
 fn fold_case(text: Str) -> Text { unicode.fold_full(text).replace("i\u{307}", "i") }
 
@@ -40,9 +50,10 @@ fn ascii_letters(word: [u8]) -> List<Char> {
 }
 
 // Marks count, because many scripts write their vowels with them. But one that's on a space or a
-// symbol goes with it, or it would become an accent on the letter before.
+// symbol goes with it, or it would become an accent on the letter before. So does one that's on
+// nothing, at the start of the text.
 fn only_letters(text: Str, keep_accents: Bool) -> Text {
-  var kept = "", is_kept = true
+  var kept = "", is_kept = false
   for char in text.chars {
     if unicode.is_default_ignorable(char) or char == tatweel { continue }
     if not keep_accents and is_rare_accent(char) { continue }

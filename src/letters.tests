@@ -70,7 +70,11 @@ test "a mark on a tatweel belongs to the letter that it stretches" {
 test "other scripts keep their letters and vowel signs" {
   expect plain("Иван") == "иван"
   expect plain("हिन्दी") == "हिन्दी"
-  expect plain("\u{93f}") == "\u{93f}"  // A rule may name a vowel sign alone.
+}
+
+test "a rule may name a vowel sign alone, though a word can't be one" {
+  expect rule_letters_of("\u{93f}", false) == ['\u{93f}']
+  expect plain("\u{93f}") == ""
 }
 
 test "the shortcut for ASCII agrees with the general path" {
@@ -85,8 +89,8 @@ test "letters that have been read are read the same way again" {
   keep_accents = each(false, true)
   for code in 0..0x2_0000 {
     char = Char.of(u32(code)) else continue
-    once = letters_of("{char}", keep_accents)
-    expect letters_of(text_of(once), keep_accents) == once
+    once = rule_letters_of("{char}", keep_accents)
+    expect rule_letters_of(text_of(once), keep_accents) == once
   }
 }
 
@@ -109,10 +113,10 @@ test "a letter is read the same way in either case" {
   var exceptions = ""
   for code in 0..0x2_0000 {
     char = Char.of(u32(code)) else continue
-    word = "{char}"
+    word = "1{char}"  // A mark needs something to be on.
     for other in [unicode.upper(word), unicode.lower(word)] {
       if other != word and letters_of(other, keep_accents) != letters_of(word, keep_accents) {
-        exceptions.add(word)
+        exceptions.push_char(char)
       }
     }
   }

@@ -1,7 +1,7 @@
 // Rules as a caller writes them, and the checked form in which they are matched against a word.
 
 import unicode
-import ./letters { has_variant_form, is_accented_letter, joined_letter, letters_of, text_of }
+import ./letters { has_variant_form, is_accented_letter, joined_letter, rule_letters_of, text_of }
 
 // Says how some letters sound when they have certain neighbors.
 pub data Rule {
@@ -115,7 +115,7 @@ fn condition_of(neighbor: Neighbor, keep_accents: Bool) -> Condition fails Flaw 
 // in a word, it would stand for a third and for neither of them.
 fn listed_letters(written: Str, keep_accents: Bool) -> List<Char> fails Flaw {
   claim succeeds == is_list_of_letters(written, keep_accents)
-  claim if succeeds { result == letters_of(written, keep_accents) }
+  claim if succeeds { result == rule_letters_of(written, keep_accents) }
 
   letters = checked_letters(written, keep_accents)
   for i in 1..letters.size {
@@ -132,9 +132,9 @@ fn listed_letters(written: Str, keep_accents: Bool) -> List<Char> fails Flaw {
 // take over every plain c, and one for "ς" would take over every σ.
 fn checked_letters(written: Str, keep_accents: Bool) -> List<Char> fails Flaw {
   claim succeeds == is_read_as_written(written, keep_accents)
-  claim if succeeds { result == letters_of(written, keep_accents) }
+  claim if succeeds { result == rule_letters_of(written, keep_accents) }
 
-  letters = letters_of(written, keep_accents)
+  letters = rule_letters_of(written, keep_accents)
   read_as = text_of(letters)
   if read_as != unicode.nfc(unicode.fold_simple(written)) or has_variant_form(written) {
     fail :never_in_a_word(Misspelling { written, read_as })
@@ -199,7 +199,7 @@ spec fn holds_at(condition: Condition, word: [Char], at: Int) -> Bool {
 // The rule has none of the mistakes that a table is refused for.
 pub spec fn is_valid(rule: Rule, keep_accents: Bool) -> Bool {
   is_read_as_written(rule.letters, keep_accents)
-    and letters_of(rule.letters, keep_accents).size > 0
+    and rule_letters_of(rule.letters, keep_accents).size > 0
     and rule.readings.size > 0
     and (every neighbor in rule.preceded_by { is_valid_neighbor(neighbor, keep_accents) })
     and (every neighbor in rule.followed_by { is_valid_neighbor(neighbor, keep_accents) })
@@ -213,14 +213,14 @@ spec fn is_valid_neighbor(neighbor: Neighbor, keep_accents: Bool) -> Bool {
 }
 
 spec fn is_list_of_letters(text: Str, keep_accents: Bool) -> Bool {
-  letters = letters_of(text, keep_accents)
+  letters = rule_letters_of(text, keep_accents)
   is_read_as_written(text, keep_accents)
     and joined_letter(text, letters) is none
     and every i in 1..letters.size { not is_accented_letter(letters[i - 1], letters[i]) }
 }
 
 spec fn is_read_as_written(text: Str, keep_accents: Bool) -> Bool {
-  text_of(letters_of(text, keep_accents)) == unicode.nfc(unicode.fold_simple(text))
+  text_of(rule_letters_of(text, keep_accents)) == unicode.nfc(unicode.fold_simple(text))
     and not has_variant_form(text)
 }
 
@@ -231,7 +231,7 @@ pub spec fn are_patterns_of(patterns: [Pattern], rules: [Rule], keep_accents: Bo
 }
 
 spec fn is_pattern_of(pattern: Pattern, rule: Rule, keep_accents: Bool) -> Bool {
-  pattern.letters == letters_of(rule.letters, keep_accents)
+  pattern.letters == rule_letters_of(rule.letters, keep_accents)
     and pattern.readings == rule.readings
     and is_context_of(pattern.preceded_by, rule.preceded_by, keep_accents)
     and is_context_of(pattern.followed_by, rule.followed_by, keep_accents)
@@ -246,7 +246,9 @@ spec fn is_condition_of(condition: Condition, neighbor: Neighbor, keep_accents: 
   match neighbor {
     :edge => condition is :edge
     :any_letter => condition is :any_letter
-    :one_of(text) => condition is :one_of(letters) and letters == letters_of(text, keep_accents)
-    :none_of(text) => condition is :none_of(letters) and letters == letters_of(text, keep_accents)
+    :one_of(text) =>
+      condition is :one_of(letters) and letters == rule_letters_of(text, keep_accents)
+    :none_of(text) =>
+      condition is :none_of(letters) and letters == rule_letters_of(text, keep_accents)
   }
 }
