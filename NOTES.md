@@ -14,6 +14,7 @@ None.
 8. The best n are exactly the first n of the full order, so no name left out is closer than one that's shown.
 9. A removal takes out exactly the entries whose items pass the test, and reports their number.
 10. A rule that's accepted reads the letters and neighbors that I wrote, in either case, and no others.
+11. A program that uses the package as README.md shows can be released, whatever its items are.
 
 ## Other rules that a user would notice
 ### Decided by the owner

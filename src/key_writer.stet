@@ -30,7 +30,8 @@ pub fn KeyWriter.new(options: Options) -> KeyWriter {
 }
 
 // Adds the sounds that were chosen for some letters, the first of which is `letter`.
-pub fn KeyWriter.add(edit self, letter: Char, sounds: Str) {
+// This and `finish` aren't `pub`, or each importer would have to prove their requirements again.
+internal fn KeyWriter.add(edit self, letter: Char, sounds: Str) {
   proved require @is_up_to_date()
 
   claim @is_up_to_date() and @options == old @options
@@ -80,7 +81,7 @@ fn KeyWriter.is_full(self) -> Bool {
   }
 }
 
-pub fn KeyWriter.finish(take self) -> Text {
+internal fn KeyWriter.finish(take self) -> Text {
   proved require @is_up_to_date()
 
   claim result.bytes == key_of(old @parts, old @options)

@@ -20,7 +20,8 @@ pub fn file_under(edit positions_by_key: PositionsByKey, keys: [Text], position:
 }
 
 // Takes out the entries that are marked, and lists the others at their new positions.
-pub fn remove_marked<Entry>(
+// This isn't `pub`, or each importer would have to prove its requirement again.
+internal fn remove_marked<Entry>(
   edit entries: List<Entry>,
   edit positions_by_key: PositionsByKey,
   is_marked: [Bool],
