@@ -1,6 +1,6 @@
 #!/bin/sh
 # Proves, releases and runs programs that use the package, each in a new project that adds it. Such
-# a project has to repeat the package's proofs, without proofs/found/ or this machine's cache.
+# a project gets no help from the package's proofs/found/, or from this machine's cache.
 #
 # Run it from the package's folder. It tries every program, or just those that you name.
 set -eu
@@ -60,6 +60,45 @@ with_items floats 'type Item = F64?' 'F64(id) / 3.0'
 with_items maps 'type Item = Map<Text, List<Int>>' 'Map.of_pairs([("ids", List.filled(2, id))])'
 with_items trees 'type Item = leaf(Int) | branch(List<Item>)' ':branch([:leaf(id)])'
 with_items tickets 'unique type Item { id: Int }' 'Item { id }' 'item.id == id'
+
+# This one's own claims rest on the package's, so it has to prove those again.
+cat > "$work/claims.stet" <<'END'
+import sound/soundalike { Index, NameIndex, soundex }
+
+data Person { id: Int, name: Text }
+
+type Directory { words: Index<Person>, names: NameIndex<Person> }
+  claim @words.entries.size == @names.entries.size
+
+fn Directory.add(edit self, person: Person) {
+  _ = @words.add(person.name, person)
+  _ = @names.add(person.name, person)
+}
+
+fn closest(names: NameIndex<Person>, query: Str) -> List<Int> {
+  claim result.size <= 2
+
+  names.search(query, best: 2).matches.map(found => found.item.id)
+}
+
+fn forget(edit words: Index<Person>, edit names: NameIndex<Person>, id: Int) {
+  claim every entry in words.entries { entry.item.id != id }
+  claim every entry in names.entries { entry.item.id != id }
+
+  _ = words.remove_where(person => person.id == id)
+  _ = names.remove_where(person => person.id == id)
+}
+
+fn main() {
+  var directory = Directory { words: Index.new(soundex()), names: NameIndex.new(soundex()) }
+  for id, name in ["Robert", "Rubin", "Rupert"] { directory.add(Person { id, name }) }
+
+  var words = copy directory.words, names = copy directory.names
+  forget(edit words, edit names, 0)
+  Console.print("{closest(names, "Rubbert")} {words.search("Rubbert").matches.size}")
+}
+END
+echo '[2] 1' > "$work/claims.txt"
 
 cd "$work"
 [ $# -gt 0 ] || set -- $(basename -s .stet *.stet)
