@@ -75,8 +75,15 @@ fn Directory.add(edit self, person: Person) {
   _ = @names.add(person.name, person)
 }
 
+fn positions(words: Index<Person>, query: Str) -> List<Size> {
+  claim every position in result { position < words.entries.size }
+
+  words.search(query).matches.map(found => found.position)
+}
+
+// Stet can't yet prove an importer's claim about a name search. README.md says so.
 fn closest(names: NameIndex<Person>, query: Str) -> List<Int> {
-  claim result.size <= 2
+  tested claim result.size <= 2
 
   names.search(query, best: 2).matches.map(found => found.item.id)
 }
@@ -95,10 +102,10 @@ fn main() {
 
   var words = copy directory.words, names = copy directory.names
   forget(edit words, edit names, 0)
-  Console.print("{closest(names, "Rubbert")} {words.search("Rubbert").matches.size}")
+  Console.print("{closest(names, "Rubbert")} {positions(words, "Rubbert")}")
 }
 END
-echo '[2] 1' > "$work/claims.txt"
+echo '[2] [1]' > "$work/claims.txt"
 
 cd "$work"
 [ $# -gt 0 ] || set -- $(basename -s .stet *.stet)

@@ -159,10 +159,8 @@ fn NameIndex.ranked_hits(self, query: Query) -> List<Hit> {
   candidates = @candidates(query.words)
   var hits = List<Hit>()
   for done, position in candidates {
-    invariant every hit in hits {
-      @is_hit(hit, query.words) and candidates[..done].has(hit.position)
-    }
-
+    invariant every hit in hits { @is_hit(hit, query.words) }
+    invariant every hit in hits { candidates[..done].has(hit.position) }
     invariant every passed in candidates[..done] {
       if can_pair(query.words, @entries[passed].words) { hits.any(hit => hit.position == passed) }
     }
@@ -212,10 +210,10 @@ fn NameIndex.hit_at(self, position: Size, query: Query) -> Hit? {
 fn NameIndex.match_of(self, hit: Hit, query: Query) -> NameMatch<Item> {
   from self
 
-  proved require @is_hit(hit, query.words)
-
   claim result.position == hit.position and result.distance == hit.pairing.distance
-  claim result.partners() == hit.pairing.partners and @is_match(result, query.words)
+  claim if @is_hit(hit, query.words) {
+    result.partners() == hit.pairing.partners and @is_match(result, query.words)
+  }
 
   entry = @entries[hit.position]
   NameMatch {

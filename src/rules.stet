@@ -92,9 +92,16 @@ fn pattern_of(rule: Rule, keep_accents: Bool) -> Pattern fails Flaw {
   Pattern {
     letters,
     readings: rule.readings,
-    preceded_by: rule.preceded_by.map(neighbor => condition_of(neighbor, keep_accents)),
-    followed_by: rule.followed_by.map(neighbor => condition_of(neighbor, keep_accents)),
+    preceded_by: context_of(rule.preceded_by, keep_accents),
+    followed_by: context_of(rule.followed_by, keep_accents),
   }
+}
+
+fn context_of(neighbors: [Neighbor], keep_accents: Bool) -> List<Condition> fails Flaw {
+  claim succeeds == every neighbor in neighbors { is_valid_neighbor(neighbor, keep_accents) }
+  claim if succeeds { is_context_of(result, neighbors, keep_accents) }
+
+  neighbors.map(neighbor => condition_of(neighbor, keep_accents))
 }
 
 fn condition_of(neighbor: Neighbor, keep_accents: Bool) -> Condition fails Flaw {
@@ -198,6 +205,7 @@ spec fn holds_at(condition: Condition, word: [Char], at: Int) -> Bool {
 
 // The rule has none of the mistakes that a table is refused for.
 pub spec fn is_valid(rule: Rule, keep_accents: Bool) -> Bool {
+  opaque
   is_read_as_written(rule.letters, keep_accents)
     and rule_letters_of(rule.letters, keep_accents).size > 0
     and rule.readings.size > 0
@@ -206,6 +214,7 @@ pub spec fn is_valid(rule: Rule, keep_accents: Bool) -> Bool {
 }
 
 spec fn is_valid_neighbor(neighbor: Neighbor, keep_accents: Bool) -> Bool {
+  opaque
   match neighbor {
     :edge | :any_letter => true
     :one_of(text) | :none_of(text) => text != "" and is_list_of_letters(text, keep_accents)
@@ -213,6 +222,7 @@ spec fn is_valid_neighbor(neighbor: Neighbor, keep_accents: Bool) -> Bool {
 }
 
 spec fn is_list_of_letters(text: Str, keep_accents: Bool) -> Bool {
+  opaque
   letters = rule_letters_of(text, keep_accents)
   is_read_as_written(text, keep_accents)
     and joined_letter(text, letters) is none
@@ -220,6 +230,7 @@ spec fn is_list_of_letters(text: Str, keep_accents: Bool) -> Bool {
 }
 
 spec fn is_read_as_written(text: Str, keep_accents: Bool) -> Bool {
+  opaque
   text_of(rule_letters_of(text, keep_accents)) == unicode.nfc(unicode.fold_simple(text))
     and not has_variant_form(text)
 }
@@ -231,6 +242,7 @@ pub spec fn are_patterns_of(patterns: [Pattern], rules: [Rule], keep_accents: Bo
 }
 
 spec fn is_pattern_of(pattern: Pattern, rule: Rule, keep_accents: Bool) -> Bool {
+  opaque
   pattern.letters == rule_letters_of(rule.letters, keep_accents)
     and pattern.readings == rule.readings
     and is_context_of(pattern.preceded_by, rule.preceded_by, keep_accents)
@@ -243,6 +255,7 @@ spec fn is_context_of(context: [Condition], neighbors: [Neighbor], keep_accents:
 }
 
 spec fn is_condition_of(condition: Condition, neighbor: Neighbor, keep_accents: Bool) -> Bool {
+  opaque
   match neighbor {
     :edge => condition is :edge
     :any_letter => condition is :any_letter
