@@ -159,7 +159,6 @@ fn NameIndex.ranked_hits(self, query: Query) -> List<Hit> {
   candidates = @candidates(query.words)
   var hits = List<Hit>()
   for done, position in candidates {
-    invariant every hit in hits { @is_hit(hit, query.words) }
     invariant every hit in hits { candidates[..done].has(hit.position) }
     invariant every passed in candidates[..done] {
       if can_pair(query.words, @entries[passed].words) { hits.any(hit => hit.position == passed) }

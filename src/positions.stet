@@ -144,6 +144,8 @@ pub proof fn unmarked_is_filter<Entry: Exact>(entries: [Entry], passes: fn(Entry
   if entries.size > 0 {
     last = entries.size - 1
     unmarked_is_filter(entries[..last], passes)
+
+    // Filtering them all is filtering the earlier ones, and then the last.
     filter_join(entries[..last], [entries[last]], entry => not passes(entry))
   }
 }
