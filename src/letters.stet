@@ -19,7 +19,9 @@ pub fn letters_of(word: Str, keep_accents: Bool) -> List<Char> {
 
   // Symbols are dropped first, or normalizing would spell ™ as two letters. Normalizing and folding
   // can each leave work for the other, and can bring in punctuation, as with ŀ.
-  normal = unicode.nfkc(fold_case(unicode.nfkc(only_letters(word, keep_accents))))
+  cased = unicode.nfkc(only_letters(word, keep_accents))
+  var normal = fold_case(cased)
+  if normal != cased { normal = unicode.nfkc(normal) }
   only_letters(if keep_accents { normal } else { drop_accents(normal) }, keep_accents).char_list()
 }
 
@@ -34,10 +36,15 @@ pub fn rule_letters_of(text: Str, keep_accents: Bool) -> List<Char> {
 }
 
 // Unicode folds İ to an i with a second dot, which would keep "İpek" from matching "ipek".
-fn fold_case(text: Str) -> Text { unicode.fold_full(text).replace("i\u{307}", "i") }
+fn fold_case(text: Str) -> Text { replaced(unicode.fold_full(text), "i\u{307}", "i") }
 
 // text_search spells æ, ð and ø in plain letters, but not þ, which Soundex would then skip.
-fn drop_accents(text: Str) -> Text { text_search.fold(text).replace("þ", "th") }
+fn drop_accents(text: Str) -> Text { replaced(text_search.fold(text), "þ", "th") }
+
+// Few words have anything to replace, and this saves copying the others.
+fn replaced(take text: Text, from: Str, to: Str) -> Text {
+  if text.contains(from) { text.replace(from, to) } else { text }
+}
 
 fn ascii_letters(word: [u8]) -> List<Char> {
   var letters = List<Char>()
@@ -54,6 +61,7 @@ fn ascii_letters(word: [u8]) -> List<Char> {
 // nothing, at the start of the text.
 fn only_letters(text: Str, keep_accents: Bool) -> Text {
   var kept = "", is_kept = false
+  kept.reserve(text.size)
   for char in text.chars {
     if unicode.is_default_ignorable(char) or char == tatweel { continue }
     if not keep_accents and is_rare_accent(char) { continue }
@@ -87,8 +95,8 @@ fn is_variant_form(char: Char) -> Bool {
 // Returns true if these are a letter and its accent, as in ẹ́, which has no character of its own.
 // A vowel sign isn't an accent, but a sound in its own right.
 pub fn is_accented_letter(letter: Char, next: Char) -> Bool {
-  not is_mark(letter)
-    and is_mark(next)
+  is_mark(next)
+    and not is_mark(letter)
     and (unicode.script(next) is :inherited
       or diacritics.chunks(2).any(range => range[0] <= Int(next) <= range[1]))
 }
@@ -97,7 +105,7 @@ pub fn is_accented_letter(letter: Char, next: Char) -> Bool {
 // characters, other than a letter and its accents. Characters needn't be side by side to join, so
 // this looks for a letter that's read more often than it was written.
 pub fn joined_letter(written: Str, letters: [Char]) -> Char? {
-  if written.is_ascii() or written.char_list() == letters { return none }
+  if written.is_ascii() or is_read_one_by_one(written, letters) { return none }
 
   var unused = Map<Char, Int>()
   for char in written.chars { unused.increment(char) }
@@ -108,6 +116,13 @@ pub fn joined_letter(written: Str, letters: [Char]) -> Char? {
   }
 
   none
+}
+
+fn is_read_one_by_one(written: Str, letters: [Char]) -> Bool {
+  var rest = written.chars
+  letters.all(letter => {
+    rest.next() is some(char) and (char == letter or unicode.fold_char(char) == letter)
+  })
 }
 
 // Returns true for a letter such as a Korean syllable, whose pieces are sounds in their own right.

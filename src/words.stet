@@ -39,6 +39,8 @@ fn parts_of(name: Str) -> List<Str> { unicode.split_where(name, is_divider) }
 
 // The middle dot U+00B7 divides Chinese names, but isn't here, as it stands inside Catalan ones.
 fn is_divider(char: Char) -> Bool {
+  if char is 'a'..='z' | 'A'..='Z' { return false }
+
   char.is_space()
     or char is ',' | '.' | ';' | ':' | '/' | '&' | '(' | ')'
     or char is '，' | '．' | '；' | '：' | '\u{ff0f}' | '＆' | '（' | '）'  // The same, full-width.
