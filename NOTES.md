@@ -1,7 +1,7 @@
 # Notes
 
 ## Open questions about the spec
-None.
+- Should a neighbor's list also refuse one character that Unicode always splits in two? There are 17 in Tibetan, such as U+0F43, and the accent U+0344. Today such a list is accepted, and stands for each of the two pieces, since the owner has decided that they're two letters. If rule 10 means the character as it was typed, they should be refused, as ज़ is.
 
 ## Rules that must always hold
 1. Two words match exactly when they share a key, whichever of them is the query.

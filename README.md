@@ -157,8 +157,8 @@ With Soundex, removing one of a million names took 0.07 seconds, where building 
 - **Removing.** In either kind of index, a removal takes out exactly the entries whose items pass the test, keeps the others in order, and reports how many it took out. The scheme stays as it is. If no item passes, or the test fails, nothing changes. All that's proved of searches still holds afterwards, so an item that was removed is never found, and every other is found by the same queries as before.
 
 ### Where the proofs stop
-- **In your own project.** The proofs pass in this folder. In a project that adds the package, `stet prove` can't yet repeat a few of them, so `stet release` fails there. REVIEWS.md has the details.
-- **From text to letters.** The proofs start from a word's letters. How case, accents and punctuation are dropped to get those is only tested, and so is which text `Scheme.new` refuses because of that. Capital letters come from Stet's `unicode` package, which is taken on trust.
+- **In your own project.** Your release only repeats the proofs that your own claims rest on, and `stet prove deps` repeats them all. Stet can't yet prove a claim of yours about the results of a name search, so make that a `tested claim`.
+- **From text to letters.** The proofs start from a word's letters. How case, accents and punctuation are dropped to get those is only tested, and so is which text `Scheme.new` refuses because of that, which includes a final ς and a list whose characters would join. Capital letters come from Stet's `unicode` package, which is taken on trust.
 - **From a name to words.** Where a name is divided is only tested.
 - **Soundex.** That the built-in table gives the standard codes is only tested.
 - **Panics.** The proofs cover every call that returns. That no call panics or runs forever is only tested. A few things are also checked on every call, and would panic if they were false, such as that a match shares a key with the query and has a trace for it.
@@ -169,9 +169,11 @@ With Soundex, removing one of a million names took 0.07 seconds, where building 
 - Reducing text to its letters. Besides examples, every character below U+20000 is read in either case, whole and in pieces, and a second time.
 - What the failure from `Scheme.new` says, how a step is printed, and the options' defaults.
 - That a neighbor with an accent is either refused or never taken for another letter.
+- That a rule that's accepted reads what was written. That's tried on every character below U+20000, and on lists of the pieces of every letter that Unicode joins.
 - That the built-in table is Soundex. It's compared with the National Archives' and Knuth's examples, and with the textbook algorithm on random words, every word of three letters and every pattern of five kinds of letter up to six long.
 - Which characters divide a name, which is tried on every character.
 - That a removal asks about each entry once and in order, passes on its test's failure, and forgets the keys that no entry has any more.
 - Large inputs and their speed, in test/large.stet and test/large_names.stet. That includes that a name search doesn't go through every name, and that a removal is quicker than building again.
+- That a program that adds the package can be released. test/release.sh releases the examples above, and programs whose items are texts and records. slow/release.sh adds other items, and a program with claims of its own.
 
 As a check on the claims themselves, keys, traces, comparisons and both kinds of search are also compared with a slow model, on random tables and options, as entries are removed and added. Its words have capitals, accents, punctuation, digits and Cyrillic, and its sounds take from one to four bytes. For names, it tries every pairing.
