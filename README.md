@@ -112,6 +112,7 @@ A word is read from left to right, without regard to case, spaces or punctuation
 - **Context.** `preceded_by` and `followed_by` list one neighbor for each place, in the order of the word: `:one_of("ei")`, `:none_of("ei")`, `:any_letter` or `:edge`. An edge also satisfies `:none_of`. So `followed_by: [:one_of("e"), :edge]` means "before a final e".
 - **A final sigma.** In a word, ς is read as σ. So write its rule for a σ at the edge: `Rule { letters: "σ", followed_by: [:edge], readings: [""] }`.
 - **Mistakes.** `Scheme.new` fails with an `InvalidRule` if a rule has no letters or no readings, has a neighbor that lists no letters, or names text that no word holds once it's read, such as `o'`, or `ç` without `keep_accents`. That includes a small letter that's read as a different one, such as `ς` or `ſ`, though capitals are fine. It also fails if a neighbor lists a letter such as `ẹ́` or `ज़`, which Unicode only has as two characters. That takes two places, so give the letter and its mark a neighbor each. To list such a mark by itself, put it first. Lastly, it fails if characters in a neighbor's list would join into one, as the Bengali vowel signs e and aa join into o, unless they're a letter and its accents. Reorder them, or write the joined letter as one character. In a word, and in a rule's own `letters`, they do join.
+- **A character that Unicode always splits in two.** A neighbor's list may hold one, such as the Tibetan U+0F43, and then stands for each of its pieces.
 
 | Option | Default | What it does |
 |-|-|-|
