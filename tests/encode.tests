@@ -36,6 +36,22 @@ test "a letter that no rule reads is kept, or else skipped" {
   expect english(Options { unknown_letters: :skip }).encode("scratch").keys == ["KX", "KK"]
 }
 
+test "a letter that's skipped is still a neighbor" {
+  rules: List<Rule> = [
+    Rule { letters: "a", preceded_by: [:edge], readings: ["X"] },
+    Rule { letters: "a", readings: ["Y"] },
+  ]
+
+  scheme = Scheme.new(rules, Options { unknown_letters: :skip })
+  expect scheme.encode("a").keys == ["X"] and scheme.encode("2a").keys == ["Y"]
+}
+
+test "padding that's also a sound can't be told from it" {
+  rules: List<Rule> = [Rule { letters: "th", readings: ["0"] }]
+  scheme = Scheme.new(rules, Options { key_length: :padded(4, '0') })
+  expect scheme.encode(each("Ruth", "Ru")).keys == ["RU00"]
+}
+
 test "a word of which nothing is read has no keys" {
   nothing = Encoding { keys: [], is_truncated: false }
   expect english().encode(each("", " ?")) == nothing

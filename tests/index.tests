@@ -104,6 +104,14 @@ test "the entries close up in order, and a word that's added again goes at the e
     == ["1 Rupert 3", "2 Robert 1"]
 }
 
+test "changing a copy of an index leaves the first as it was" {
+  first = index_of(soundex(), ["Robert", "Rupert"])
+  var second = copy first
+  expect second.remove_where(item => item == 0) == 1
+  expect second.add("Robert", 2) == :complete
+  expect found(second, "Rupert") == [1, 2] and found(first, "Rupert") == [0, 1]
+}
+
 test "an item goes under all of its words and keys, even a word with none" {
   var index = index_of(english(), ["chin", "kin", "shin"])
   expect index.add("?", 0) == :no_keys and index.add("tough", 0) == :complete

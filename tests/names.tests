@@ -84,6 +84,13 @@ test "a stored word with no keys isn't left over" {
   expect found(index, "Ann") == ["Ann Иван 3 0", "Ann 0", "Ann Lee 0"]
 }
 
+test "Soundex ignores a name's non-Latin words, but not an initial or a title" {
+  var index = NameIndex<Int>.new(soundex())
+  expect index.add("Иван Smith", 0) == :complete and index.add("John Smith", 1) == :complete
+  expect found(index, "Иван Smith") == ["Иван Smith 0", "John Smith 0"]
+  expect found(index, each("Иван", "J Smith", "Mr John Smith")) == []
+}
+
 test "a name that's stored twice is found twice" {
   expect found(index_of(soundex(), ["Jon Jon", "Jon Jon"]), "Jon") == ["Jon Jon 0", "Jon Jon 0"]
 }
@@ -242,6 +249,15 @@ test "a name that's removed and added again loses a tie that it used to win" {
   expect index.remove_where(item => item == 0) == 1
   expect index.add("Jon Jon", 0) == :complete
   expect index.search("Jon").matches.map(hit => hit.item) == [1, 0]
+}
+
+test "changing a copy of a name index leaves the first as it was" {
+  first = index_of(soundex(), ["Robert", "Rupert"])
+  var second = copy first
+  expect second.remove_where(item => item == 0) == 1
+  expect second.add("Robert", 2) == :complete
+  expect second.search("Rupert").matches.map(hit => hit.item) == [1, 2]
+  expect first.search("Rupert").matches.map(hit => hit.item) == [1, 0]
 }
 
 test "results are only truncated until the last truncated name is removed" {

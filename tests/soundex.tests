@@ -101,3 +101,10 @@ test "a special case fires in front of Soundex's rules, and is legal but hidden 
   expect Scheme.new(silent_g + base.rules, base.options).encode("Wright").keys == ["W630"]
   expect Scheme.new(base.rules + silent_g, base.options).encode("Wright").keys == ["W623"]
 }
+
+test "a rule in front of Soundex's loses its sounds at the start of a word" {
+  base = soundex()
+  ph: List<Rule> = [Rule { letters: "ph", readings: ["1"] }]
+  scheme = Scheme.new(ph + base.rules, base.options)
+  expect scheme.encode("Philip").keys == ["P410"] and scheme.encode("Filip").keys == ["F410"]
+}

@@ -1,6 +1,6 @@
 // How the text of a rule is read, and which text is refused.
 
-import soundalike { Neighbor, Options, Rule, Scheme }
+import soundalike { InvalidRule, Neighbor, Options, Rule, Scheme }
 
 fn rule(letters: Str, reading: Str, followed_by: [Neighbor] = []) -> Rule {
   Rule { letters, readings: [reading], followed_by }
@@ -75,4 +75,29 @@ test "a rule's letters and a neighbor's list may begin with a mark" {
   before_acute = rule("ẹ", "X", [:one_of("\u{301}")])
   expect fires(before_acute, "ẹ\u{301}", true) and not fires(before_acute, "ẹ", true)
   expect Scheme.new([rule("\u{9be}", "A")]).encode("কা").keys == ["কA"]
+}
+
+test "a refusal names the first bad rule of a table" {
+  rules: List<Rule> = [rule("a", "A"), Rule { letters: "b", readings: [] }, rule("", "X")]
+  expect Scheme.new(rules) fails InvalidRule { rule: 1, flaw: :no_readings }
+}
+
+test "a refusal names a rule's first mistake, in its letters, its readings, then each context" {
+  expect refusal(Rule { letters: "?", readings: [] }, false)
+    == `rule 0 has "?", which in a word is read as ""`
+  expect refusal(Rule { ..rule("a", "X", [:one_of("ς")]), preceded_by: [:one_of("ß")] }, false)
+    == `rule 0 has "ß", which in a word is read as "ss"`
+  expect refusal(Rule { letters: "a", readings: [], preceded_by: [:one_of("ß")] }, false)
+    .starts_with("rule 0 has no readings")
+}
+
+test "a listed character that Unicode always splits in two stands for each of its pieces" {
+  before_gha = rule("a", "X", [:one_of("\u{f43}")])
+  expect fires(before_gha, each("a\u{f43}", "a\u{f42}", "a\u{fb7}"), false)
+  expect not fires(before_gha, "a\u{f40}", false)
+}
+
+test "a Korean syllable is one letter, so a rule for a piece of it doesn't fire" {
+  expect Scheme.new([rule("\u{1100}", "K")]).encode("김").keys == ["김"]
+  expect Scheme.new([rule("김", "KIM")]).encode("김").keys == ["KIM"]
 }
