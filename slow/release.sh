@@ -54,4 +54,34 @@ fn main() {
 END
 echo '[2] [1]' > "$work/claims.txt"
 
+# This one's claims say less about keys than the package's do, and have to follow from those.
+cat > "$work/key_claims.stet" <<'END'
+import sound/soundalike { Scheme, soundex }
+
+fn key_count(scheme: Scheme, word: Str) -> Size {
+  claim result <= scheme.options.max_readings
+
+  scheme.encode(word).keys.size
+}
+
+fn keys_of(scheme: Scheme, word: Str) -> List<Text> {
+  claim every key in result { scheme.can_sound_as(word, key) }
+
+  scheme.encode(word).keys
+}
+
+fn is_shared(scheme: Scheme, first: Str, second: Str, key: Text) -> Bool {
+  claim result == (scheme.encode(first).keys.has(key) and scheme.encode(second).keys.has(key))
+
+  scheme.compare(first, second).shared_keys.has(key)
+}
+
+fn main() {
+  scheme = soundex()
+  Console.print("{key_count(scheme, "Robert")} {keys_of(scheme, "Robert")}")
+  Console.print("{is_shared(scheme, "Robert", "Rupert", "R163")}")
+}
+END
+printf '1 ["R163"]\ntrue\n' > "$work/key_claims.txt"
+
 release_all "$@"
