@@ -2,6 +2,7 @@
 
 pub module
 
+import ./src/catalog
 import ./src/index
 import ./src/name_index
 import ./src/options
@@ -30,7 +31,7 @@ pub type FiredRule = scheme.FiredRule
 
 pub type Index<Item: Owned> = index.Index<Item>
 pub type Entry<Item: Owned> = index.Entry<Item>
-pub type Coverage = index.Coverage
+pub type Coverage = catalog.Coverage
 pub type Results<Item: Owned> = index.Results<Item>
 pub type Match<Item: Owned> = index.Match<Item>
 

@@ -1,25 +1,24 @@
 // Keeps a caller's items under the keys of their words, and finds those that sound like a query.
 
-import ./positions {
-  PositionsByKey, file_under, lists, positions_under, remove_marked, unmarked_is_filter,
-}
+import ./catalog { Catalog, Coverage, Encoded }
+import ./positions { positions_under }
 import ./scheme { Encoding, Scheme, Step, share_a_key }
 
 pub type Index<Item: Owned> {
   pub readonly scheme: Scheme,
   // These are in the order that they were added.
   pub readonly entries: List<Entry<Item>>,
-  positions_by_key: PositionsByKey,
-  truncated_count: Size,
+  catalog: Catalog,
 }
   claim every entry in @entries { entry.encoding == @scheme.encode(entry.word) }
-  claim @truncated_count == @entries.count(entry => entry.encoding.is_truncated)
-  claim is_filed(@entries, @positions_by_key)
+  claim @catalog.describes(@entries)
 
 pub data Entry<Item: Owned> { word: Text, item: Item, encoding: Encoding }
 
-// How well a word that was just added can be found. It's stored in any case.
-pub type Coverage = complete | truncated | no_keys
+Entry<Item: Owned> is Encoded {
+  fn word_count(self) -> Size { 1 }
+  fn encoding_at(self, _at: Size) -> read Encoding { @encoding }
+}
 
 pub data Results<Item: Owned> {
   // Each entry comes once, in the order that they were added.
@@ -45,7 +44,7 @@ pub type Match<Item: Owned> {
 pub fn Index.new(take scheme: Scheme) -> Index<Item> {
   claim result.entries.is_empty() and identical(result.scheme, old scheme)
 
-  Index { scheme, entries: [], positions_by_key: Map(), truncated_count: 0 }
+  Index { scheme, entries: [], catalog: Catalog.new() }
 }
 
 // Stores an item under every key of a word. Several items may have the same word.
@@ -56,30 +55,7 @@ pub fn Index.add(edit self, word: Str, take item: Item) -> Coverage {
   claim (result == :truncated) == added.encoding.is_truncated
   claim (result == :no_keys) == added.encoding.keys.is_empty()
 
-  encoding = @scheme.encode(word)
-  coverage = coverage_of(encoding)
-  @store(Entry { word, item, encoding })
-  coverage
-}
-
-fn coverage_of(encoding: Encoding) -> Coverage {
-  if encoding.is_truncated {
-    :truncated
-  } else if encoding.keys.is_empty() {
-    :no_keys
-  } else {
-    :complete
-  }
-}
-
-fn Index.store(edit self, take entry: Entry<Item>) {
-  proved require entry.encoding == @scheme.encode(entry.word)
-
-  claim identical(@entries, old @entries + [old entry]) and identical(@scheme, old @scheme)
-
-  file_under(edit @positions_by_key, entry.encoding.keys, @entries.size)
-  if entry.encoding.is_truncated { @truncated_count += 1 }
-  @entries.push(entry)
+  @catalog.add(edit @entries, Entry { word, item, encoding: @scheme.encode(word) })
 }
 
 // Removes every entry whose item passes the test, and returns how many there were. The test is
@@ -89,20 +65,12 @@ pub fn Index.remove_where<Item: Owned, E>(edit self, passes: fn(Item) -> Bool fa
   claim if succeeds {
     identical(@entries, (old @entries).filter(entry => not passes(entry.item)))
       and result == (old @entries).count(entry => passes(entry.item))
-  } by {
-    unmarked_is_filter(old @entries, entry => passes(entry.item) catch _ { false })
   }
 
   claim identical(@scheme, old @scheme)
   claim if fails or result == 0 { identical(self, old self) }
 
-  is_marked = @entries.map(entry => passes(entry.item))
-  removed = is_marked.count(is_removed => is_removed)
-  if removed == 0 { return 0 }
-
-  remove_marked(edit @entries, edit @positions_by_key, is_marked)
-  @truncated_count = @entries.count(entry => entry.encoding.is_truncated)
-  removed
+  @catalog.remove_where(edit @entries, entry => passes(entry.item))
 }
 
 // Finds the entries whose words share a key with the query.
@@ -128,9 +96,9 @@ pub fn Index.search(self, query: Str) -> Results<Item> {
 
   encoding = @scheme.encode(query)
   wanted = Set.of(encoding.keys)
-  positions = positions_under(@positions_by_key, encoding.keys)
+  positions = positions_under(@catalog.positions_by_key, encoding.keys)
   matches = positions.map(position => @match_at(position, query, wanted))
-  Results { matches, query: encoding, truncated_entries: @truncated_count }
+  Results { matches, query: encoding, truncated_entries: @catalog.truncated_count }
 }
 
 fn Index.match_at(self, position: Size, query: Str, wanted: Set<Text>) -> Match<Item> {
@@ -174,14 +142,6 @@ pub fn Match.query_trace(self) -> List<Step> {
 
 fn Match.trace_of(self, word: Str) -> List<Step> {
   @scheme.trace(word, @key) else panic("both words of a match have its key")
-}
-
-// Each entry is listed under all of its keys, and under no others.
-spec fn is_filed<Item: Owned>(entries: [Entry<Item>], positions_by_key: PositionsByKey) -> Bool {
-  every key: Text, position: Size {
-    lists(positions_by_key, key, position)
-      == (position < entries.size and entries[position].encoding.keys.has(key))
-  }
 }
 
 // The match shows a stored entry, and the first of its keys that the query also has.

@@ -1,28 +1,28 @@
 // Keeps a caller's items under the words of their full names, and finds those that sound like a
 // query, closest first.
 
-import ./index { Coverage }
+import ./catalog { Catalog, Coverage, Encoded }
 import ./pairing { Pairing, Query, WordPair, is_best_pairing, is_pairing }
-import ./positions {
-  PositionsByKey, count_under, file_under, lists, positions_under, remove_marked,
-  unmarked_is_filter,
-}
-import ./scheme { Scheme }
+import ./positions { count_under, positions_under }
+import ./scheme { Encoding, Scheme }
 import ./words { Word, words_of }
 
 pub type NameIndex<Item: Owned> {
   pub readonly scheme: Scheme,
   // These are in the order that they were added.
   pub readonly entries: List<NameEntry<Item>>,
-  positions_by_key: PositionsByKey,
-  truncated_count: Size,
+  catalog: Catalog,
 }
   claim every entry in @entries { entry.words == words_of(@scheme, entry.name) }
-  claim @truncated_count == @entries.count(entry => any_truncated(entry.words))
-  claim is_filed(@entries, @positions_by_key)
+  claim @catalog.describes(@entries)
 
 // `words` leaves out any word of the name that has no keys.
 pub data NameEntry<Item: Owned> { name: Text, item: Item, words: List<Word> }
+
+NameEntry<Item: Owned> is Encoded {
+  fn word_count(self) -> Size { @words.size }
+  fn encoding_at(self, at: Size) -> read Encoding { @words[at].encoding }
+}
 
 pub data NameResults<Item: Owned> {
   // Each entry comes once, closest first.
@@ -51,7 +51,7 @@ data Hit { position: Size, pairing: Pairing, left_over: Size, is_reordered: Bool
 pub fn NameIndex.new(take scheme: Scheme) -> NameIndex<Item> {
   claim result.entries.is_empty() and identical(result.scheme, old scheme)
 
-  NameIndex { scheme, entries: [], positions_by_key: Map(), truncated_count: 0 }
+  NameIndex { scheme, entries: [], catalog: Catalog.new() }
 }
 
 // Stores an item under every key of each word of a name. Several items may have the same name.
@@ -62,27 +62,7 @@ pub fn NameIndex.add(edit self, name: Str, take item: Item) -> Coverage {
   claim (result == :truncated) == added.words.any(word => word.encoding.is_truncated)
   claim (result == :no_keys) == added.words.is_empty()
 
-  words = words_of(@scheme, name)
-  coverage = coverage_of(words)
-  file_words(edit @positions_by_key, words, @entries.size)
-  if coverage == :truncated { @truncated_count += 1 }
-  @entries.push(NameEntry { name, item, words })
-  coverage
-}
-
-fn file_words(edit positions_by_key: PositionsByKey, words: [Word], position: Size) {
-  claim every key: Text, other: Size {
-    lists(positions_by_key, key, other)
-      == (lists(old positions_by_key, key, other) or (other == position and has_key(words, key)))
-  }
-
-  for word in words {
-    file_under(edit positions_by_key, word.encoding.keys, position)
-  }
-}
-
-fn coverage_of(words: [Word]) -> Coverage {
-  if words.is_empty() { :no_keys } else if any_truncated(words) { :truncated } else { :complete }
+  @catalog.add(edit @entries, NameEntry { name, item, words: words_of(@scheme, name) })
 }
 
 fn any_truncated(words: [Word]) -> Bool { words.any(word => word.encoding.is_truncated) }
@@ -94,20 +74,12 @@ pub fn NameIndex.remove_where<Item: Owned, E>(edit self, passes: fn(Item) -> Boo
   claim if succeeds {
     identical(@entries, (old @entries).filter(entry => not passes(entry.item)))
       and result == (old @entries).count(entry => passes(entry.item))
-  } by {
-    unmarked_is_filter(old @entries, entry => passes(entry.item) catch _ { false })
   }
 
   claim identical(@scheme, old @scheme)
   claim if fails or result == 0 { identical(self, old self) }
 
-  is_marked = @entries.map(entry => passes(entry.item))
-  removed = is_marked.count(is_removed => is_removed)
-  if removed == 0 { return 0 }
-
-  remove_marked(edit @entries, edit @positions_by_key, is_marked)
-  @truncated_count = @entries.count(entry => any_truncated(entry.words))
-  removed
+  @catalog.remove_where(edit @entries, entry => passes(entry.item))
 }
 
 // Finds the entries whose names have a different word for each word of the query, that it shares a
@@ -145,7 +117,7 @@ pub fn NameIndex.search(self, query: Str, best: Size? = none) -> NameResults<Ite
     matches,
     total: hits.size,
     query: wanted.words,
-    truncated_entries: @truncated_count,
+    truncated_entries: @catalog.truncated_count,
   }
 }
 
@@ -190,8 +162,9 @@ fn NameIndex.candidates(self, query: [Word]) -> List<Size> {
     if can_pair(query, entry.words) { result.has(position) }
   }
 
-  rarest = query.min_by(word => count_under(@positions_by_key, word.encoding.keys)) else return []
-  positions_under(@positions_by_key, rarest.encoding.keys)
+  rarest =
+    query.min_by(word => count_under(@catalog.positions_by_key, word.encoding.keys)) else return []
+  positions_under(@catalog.positions_by_key, rarest.encoding.keys)
 }
 
 fn NameIndex.hit_at(self, position: Size, query: Query) -> Hit? {
@@ -226,21 +199,6 @@ fn NameIndex.match_of(self, hit: Hit, query: Query) -> NameMatch<Item> {
 
 // Returns true if the limit on readings may have hidden a match.
 pub fn NameResults.is_truncated(self) -> Bool { any_truncated(@query) or @truncated_entries > 0 }
-
-// Each entry is listed under all of its words' keys, and under no others.
-spec fn is_filed<Item: Owned>(
-  entries: [NameEntry<Item>],
-  positions_by_key: PositionsByKey,
-) -> Bool {
-  every key: Text, position: Size {
-    lists(positions_by_key, key, position)
-      == (position < entries.size and has_key(entries[position].words, key))
-  }
-}
-
-spec fn has_key(words: [Word], key: Text) -> Bool {
-  any word in words { word.encoding.keys.has(key) }
-}
 
 pub spec fn can_pair(query: [Word], stored: [Word]) -> Bool {
   opaque
