@@ -2,7 +2,7 @@
 
 import ./catalog { Catalog, Coverage, Encoded }
 import ./positions { positions_under }
-import ./scheme { Encoding, Scheme, Step, share_a_key }
+import ./scheme { Encoding, Scheme, Step, is_first_shared, share_a_key }
 
 pub type Index<Item: Owned> {
   pub readonly scheme: Scheme,
@@ -130,18 +130,14 @@ pub fn Results.is_truncated(self) -> Bool {
 pub fn Match.trace(self) -> List<Step> {
   claim @scheme.trace(@word, @key) == result
 
-  @trace_of(@word)
+  @scheme.known_trace(@word, @key)
 }
 
 // Returns the rules that gave the query the shared key.
 pub fn Match.query_trace(self) -> List<Step> {
   claim @scheme.trace(@query, @key) == result
 
-  @trace_of(@query)
-}
-
-fn Match.trace_of(self, word: Str) -> List<Step> {
-  @scheme.trace(word, @key) else panic("both words of a match have its key")
+  @scheme.known_trace(@query, @key)
 }
 
 // The match shows a stored entry, and the first of its keys that the query also has.
@@ -149,8 +145,5 @@ spec fn Index.is_match(self, found: Match<Item>, query_keys: [Text]) -> Bool {
   @entries.get(found.position) is some(entry)
     and found.word == entry.word
     and identical(found.item, entry.item)
-    and entry.encoding.keys.has(found.key)
-    and query_keys.has(found.key)
-    and entry.encoding.keys.find_where(key => query_keys.has(key)) is some(first)
-    and found.key == entry.encoding.keys[first]
+    and is_first_shared(found.key, entry.encoding.keys, query_keys)
 }

@@ -2,7 +2,7 @@
 
 import ./assignment { Costs, cheapest_assignment, comes_first, is_assignment, total_cost }
 import ./distance { edit_distance, fewest_edits }
-import ./scheme { Scheme, Step, share_a_key }
+import ./scheme { Scheme, Step, is_first_shared, share_a_key }
 import ./words { Word }
 
 // A word may have very many keys, so each word's are also kept as a set.
@@ -128,18 +128,14 @@ fn Query.distance_to(self, at: Size, word: Word) -> Size? {
 pub fn WordPair.trace(self) -> List<Step> {
   claim @scheme.trace(@word, @key) == result
 
-  @trace_of(@word)
+  @scheme.known_trace(@word, @key)
 }
 
 // Returns the rules that gave the query's word the shared key.
 pub fn WordPair.query_trace(self) -> List<Step> {
   claim @scheme.trace(@query_word, @key) == result
 
-  @trace_of(@query_word)
-}
-
-fn WordPair.trace_of(self, word: Str) -> List<Step> {
-  @scheme.trace(word, @key) else panic("both words of a pair have its key")
+  @scheme.known_trace(@query_word, @key)
 }
 
 // Each word of the query has a different partner, which it shares a key with.
@@ -181,10 +177,6 @@ pub spec fn WordPair.shows(self, heard: Word, stored: [Word], scheme: Scheme) ->
     and @word == partner.text
     and is_first_shared(@key, partner.encoding.keys, heard.encoding.keys)
     and identical(@scheme, scheme)
-}
-
-spec fn is_first_shared(key: Str, keys: [Text], others: [Text]) -> Bool {
-  keys.find_where(each => others.has(each)) is some(first) and key == keys[first]
 }
 
 spec fn is_distance(distance: Size?, heard: Word, stored: Word) -> Bool {

@@ -122,6 +122,11 @@ pub spec fn share_a_key(first: [Text], second: [Text]) -> Bool {
   any key in first { second.has(key) }
 }
 
+// This is the first of `keys` that `others` also has.
+pub spec fn is_first_shared(key: Str, keys: [Text], others: [Text]) -> Bool {
+  keys.find_where(each => others.has(each)) is some(first) and key == keys[first]
+}
+
 // Returns the keys of the first `total` readings.
 fn Scheme.keys(self, word: SplitWord, counts: [Positive], total: Positive) -> List<Text> {
   claim 1 <= result.size <= total

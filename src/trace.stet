@@ -55,6 +55,11 @@ pub fn Scheme.trace(self, word: Str, key: Str) -> List<Step>? {
   none
 }
 
+// Returns the trace of a key that a search has already found the word to have.
+internal fn Scheme.known_trace(self, word: Str, key: Str) -> List<Step> {
+  @trace(word, key) else panic("both words of a match have its key")
+}
+
 fn Scheme.steps(self, word: SplitWord, choices: [Int]) -> List<Step> {
   claim follows(result, word.segments) and @shows(result, word, choices)
   claim spells(result, @reading_key(word, choices), @options.key_length)
