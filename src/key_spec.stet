@@ -1,7 +1,7 @@
 // Says what the key of a reading is. Only proofs use this, to check KeyWriter against it.
 
 import unicode
-import ./letters { bytes_of }
+import ./chars { bytes_of }
 import ./options { KeyLength, Options }
 
 // The sounds that were chosen for some letters, the first of which is `letter`.

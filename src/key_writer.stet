@@ -1,10 +1,10 @@
 // Turns the sounds of one reading into a key.
 
 import unicode
+import ./chars { bytes_of }
 import ./key_spec {
   Part, audible, cut, initial_of, key_of, repeated, replaced_count, sounds_of, uncut_key,
 }
-import ./letters { bytes_of }
 import ./options { Options }
 
 // In a reading, this keeps two equal sounds from merging. It is never written.

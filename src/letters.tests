@@ -1,4 +1,5 @@
 import unicode
+import ./chars { text_of }
 
 fn plain(word: Str) -> Text { text_of(letters_of(word, false)) }
 fn accented(word: Str) -> Text { text_of(letters_of(word, true)) }

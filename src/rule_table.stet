@@ -1,6 +1,6 @@
 // Decides which rule reads each part of a word.
 
-import ./rules { Pattern, applies_at }
+import ./patterns { Pattern, applies_at }
 
 // Rules are looked up by their letters, so that a large table is about as quick as a small one.
 pub type RuleTable {

@@ -1,4 +1,4 @@
-import ./letters { text_of }
+import ./chars { text_of }
 import ./rules { Neighbor, Rule, compile }
 
 fn rule(letters: Str, followed_by: [Neighbor] = []) -> Rule {

@@ -3,9 +3,10 @@
 part trace
 
 import unicode
+import ./chars { bytes_of, text_of }
 import ./key_spec { Part, cut, key_of, padding, uncut_key }
 import ./key_writer { KeyWriter }
-import ./letters { bytes_of, letters_of, text_of }
+import ./letters { letters_of }
 import ./options { KeyLength, Options, Positive }
 import ./readings {
   choices_of, count_readings, digits_of, every_reading_has_a_number, is_reading, reading_count,

@@ -1,4 +1,4 @@
-import ./letters { text_of }
+import ./chars { text_of }
 import ./options { Options }
 import ./rules { Rule }
 import ./soundex
