@@ -8,10 +8,6 @@ import unicode
 const modifier_apostrophe: Char = '\u{2bc}'
 const tatweel: Char = '\u{640}'
 
-// The first and last code point of each range.
-const diacritics: List<Int> =
-  unicode.property_ranges("Diacritic") else panic("Unicode has this property")
-
 // Returns a word's letters and digits in lower case. Spaces and punctuation make no sound, so they
 // are dropped, and "O'Brien" is read as "obrien".
 pub fn letters_of(word: Str, keep_accents: Bool) -> List<Char> {
@@ -79,54 +75,4 @@ fn is_rare_accent(char: Char) -> Bool {
 
 fn is_letter(char: Char) -> Bool { unicode.is_letter(char) and char != modifier_apostrophe }
 
-fn is_mark(char: Char) -> Bool { unicode.category(char) is :nonspacing_mark | :spacing_mark }
-
-// Returns true if the text has a small letter that's read as a different small letter, as ς is.
-pub fn has_variant_form(text: Str) -> Bool {
-  not text.is_ascii() and text.chars.any(is_variant_form)
-}
-
-// Cherokee's small letters also change when they're folded, but only into their own capitals.
-fn is_variant_form(char: Char) -> Bool {
-  unicode.fold_char(char) != char
-    and unicode.lower_char(unicode.upper_char(char)) != unicode.lower_char(char)
-}
-
-// Returns true if these are a letter and its accent, as in ẹ́, which has no character of its own.
-// A vowel sign isn't an accent, but a sound in its own right.
-pub fn is_accented_letter(letter: Char, next: Char) -> Bool {
-  is_mark(next)
-    and not is_mark(letter)
-    and (unicode.script(next) is :inherited
-      or diacritics.chunks(2).any(range => range[0] <= Int(next) <= range[1]))
-}
-
-// Given the letters that a text is read as, returns the first that was made by joining some of its
-// characters, other than a letter and its accents. Characters needn't be side by side to join, so
-// this looks for a letter that's read more often than it was written.
-pub fn joined_letter(written: Str, letters: [Char]) -> Char? {
-  if written.is_ascii() or is_read_one_by_one(written, letters) { return none }
-
-  var unused = Map<Char, Int>()
-  for char in written.chars { unused.increment(char) }
-  for letter in letters {
-    edit count = unused.get_or_insert(letter, 0)
-    count -= 1
-    if count < 0 and is_compound(letter) { return letter }
-  }
-
-  none
-}
-
-fn is_read_one_by_one(written: Str, letters: [Char]) -> Bool {
-  var rest = written.chars
-  letters.all(letter => {
-    rest.next() is some(char) and (char == letter or unicode.fold_char(char) == letter)
-  })
-}
-
-// Returns true for a letter such as a Korean syllable, whose pieces are sounds in their own right.
-fn is_compound(letter: Char) -> Bool {
-  pieces = unicode.nfd("{letter}").char_list()
-  pieces[1..].any(piece => not is_accented_letter(pieces[0], piece))
-}
+pub fn is_mark(char: Char) -> Bool { unicode.category(char) is :nonspacing_mark | :spacing_mark }

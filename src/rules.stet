@@ -1,8 +1,10 @@
 // Rules as a caller writes them, and the checks that turn them into patterns.
 
+part spelling
+
 import unicode
 import ./chars { text_of }
-import ./letters { has_variant_form, is_accented_letter, joined_letter, rule_letters_of }
+import ./letters { is_mark, rule_letters_of }
 import ./patterns { Condition, Pattern }
 
 // Says how some letters sound when they have certain neighbors.
@@ -109,39 +111,6 @@ fn condition_of(neighbor: Neighbor, keep_accents: Bool) -> Condition fails Flaw 
   }
 }
 
-// A neighbor is one place. If ẹ́ were listed as its two characters, it would also stand for a bare
-// ẹ, and for the accent on any other letter. If two vowel signs in a list were joined, as they are
-// in a word, it would stand for a third and for neither of them.
-fn listed_letters(written: Str, keep_accents: Bool) -> List<Char> fails Flaw {
-  claim succeeds == is_list_of_letters(written, keep_accents)
-  claim if succeeds { result == rule_letters_of(written, keep_accents) }
-
-  letters = checked_letters(written, keep_accents)
-  for i in 1..letters.size {
-    if is_accented_letter(letters[i - 1], letters[i]) {
-      fail :two_places(text_of(letters[i - 1..i + 1]))
-    }
-  }
-
-  if joined_letter(written, letters) is some(joined) { fail :would_join("{joined}") }
-  letters
-}
-
-// Only case is forgiven. If a rule for "ç" were turned into one for "c", as a word is, it would
-// take over every plain c, and one for "ς" would take over every σ.
-fn checked_letters(written: Str, keep_accents: Bool) -> List<Char> fails Flaw {
-  claim succeeds == is_read_as_written(written, keep_accents)
-  claim if succeeds { result == rule_letters_of(written, keep_accents) }
-
-  letters = rule_letters_of(written, keep_accents)
-  read_as = text_of(letters)
-  if read_as != unicode.nfc(unicode.fold_simple(written)) or has_variant_form(written) {
-    fail :never_in_a_word(Misspelling { written, read_as })
-  }
-
-  letters
-}
-
 // The rule has none of the mistakes that a table is refused for.
 pub spec fn is_valid(rule: Rule, keep_accents: Bool) -> Bool {
   opaque
@@ -158,20 +127,6 @@ spec fn is_valid_neighbor(neighbor: Neighbor, keep_accents: Bool) -> Bool {
     :edge | :any_letter => true
     :one_of(text) | :none_of(text) => text != "" and is_list_of_letters(text, keep_accents)
   }
-}
-
-spec fn is_list_of_letters(text: Str, keep_accents: Bool) -> Bool {
-  opaque
-  letters = rule_letters_of(text, keep_accents)
-  is_read_as_written(text, keep_accents)
-    and joined_letter(text, letters) is none
-    and every i in 1..letters.size { not is_accented_letter(letters[i - 1], letters[i]) }
-}
-
-spec fn is_read_as_written(text: Str, keep_accents: Bool) -> Bool {
-  opaque
-  text_of(rule_letters_of(text, keep_accents)) == unicode.nfc(unicode.fold_simple(text))
-    and not has_variant_form(text)
 }
 
 // The patterns are the caller's rules, in the caller's order, with the same contexts and readings.
