@@ -117,9 +117,9 @@ test "whatever character a rule is accepted with, it reads that one, in either c
   expect text_of(misread.keys()) == ""
 }
 
-// These are all the accents that Unicode joins to a letter: the general ones, the Arabic madda and
-// hamzas, the Devanagari and Kaithi nuktas, and the Japanese voicing marks.
-fn is_joining_accent(char: Char) -> Bool {
+// These are all the diacritics that Unicode joins to a letter: the common accents, the Arabic madda
+// and hamzas, the Devanagari and Kaithi nuktas, and the Japanese voicing marks.
+fn is_joining_diacritic(char: Char) -> Bool {
   Int(char) is 0x300..=0x36f | 0x653..=0x655 | 0x93c | 0x110ba | 0x3099..=0x309a
 }
 
@@ -138,7 +138,7 @@ test "a list of any letter's pieces is refused, or else fits just what it lists"
   for whole in joined_letters(keep_accents) {
     pieces = unicode.nfd("{whole}").char_list()
     expect read_by_neighbor("{whole}", keep_accents) == [whole]
-    if unicode.is_letter(pieces[0]) and pieces[1..].all(is_joining_accent) {
+    if unicode.is_letter(pieces[0]) and pieces[1..].all(is_joining_diacritic) {
       expect read_by_neighbor(text_of(pieces), keep_accents) == [whole]
       continue
     }

@@ -39,7 +39,7 @@ fn listed_letters(written: Str, keep_accents: Bool) -> List<Char> fails Flaw {
 
   letters = checked_letters(written, keep_accents)
   for i in 1..letters.size {
-    if is_accented_letter(letters[i - 1], letters[i]) {
+    if is_letter_and_diacritic(letters[i - 1], letters[i]) {
       fail :two_places(text_of(letters[i - 1..i + 1]))
     }
   }
@@ -48,9 +48,9 @@ fn listed_letters(written: Str, keep_accents: Bool) -> List<Char> fails Flaw {
   letters
 }
 
-// Returns true if these are a letter and its accent, as in ẹ́, which has no character of its own.
-// A vowel sign isn't an accent, but a sound in its own right.
-fn is_accented_letter(letter: Char, next: Char) -> Bool {
+// A diacritic is a mark that only modifies its letter, unlike a vowel sign, which is a sound in its
+// own right. Accents are diacritics, but so are marks that a word always keeps, like the dot of ज़.
+fn is_letter_and_diacritic(letter: Char, next: Char) -> Bool {
   is_mark(next)
     and not is_mark(letter)
     and (unicode.script(next) is :inherited
@@ -58,8 +58,8 @@ fn is_accented_letter(letter: Char, next: Char) -> Bool {
 }
 
 // Given the letters that a text is read as, returns the first that was made by joining some of its
-// characters, other than a letter and its accents. Characters needn't be side by side to join, so
-// this looks for a letter that's read more often than it was written.
+// characters, other than a letter and its diacritics. Characters needn't be side by side to join,
+// so this looks for a letter that's read more often than it was written.
 fn joined_letter(written: Str, letters: [Char]) -> Char? {
   if written.is_ascii() or is_read_one_by_one(written, letters) { return none }
 
@@ -74,6 +74,8 @@ fn joined_letter(written: Str, letters: [Char]) -> Char? {
   none
 }
 
+// This is only a shortcut. In most lists each letter is the character that was written there, so
+// none was joined, and a large table is built sooner if their characters aren't counted.
 fn is_read_one_by_one(written: Str, letters: [Char]) -> Bool {
   var rest = written.chars
   letters.all(letter => {
@@ -84,7 +86,7 @@ fn is_read_one_by_one(written: Str, letters: [Char]) -> Bool {
 // Returns true for a letter such as a Korean syllable, whose pieces are sounds in their own right.
 fn is_compound(letter: Char) -> Bool {
   pieces = unicode.nfd("{letter}").char_list()
-  pieces[1..].any(piece => not is_accented_letter(pieces[0], piece))
+  pieces[1..].any(piece => not is_letter_and_diacritic(pieces[0], piece))
 }
 
 spec fn is_read_as_written(text: Str, keep_accents: Bool) -> Bool {
@@ -98,5 +100,5 @@ spec fn is_list_of_letters(text: Str, keep_accents: Bool) -> Bool {
   letters = rule_letters_of(text, keep_accents)
   is_read_as_written(text, keep_accents)
     and joined_letter(text, letters) is none
-    and every i in 1..letters.size { not is_accented_letter(letters[i - 1], letters[i]) }
+    and every i in 1..letters.size { not is_letter_and_diacritic(letters[i - 1], letters[i]) }
 }
