@@ -1,5 +1,6 @@
 import unicode
 import ./chars { text_of }
+import ./helpers { all_chars }
 
 fn plain(word: Str) -> Text { text_of(letters_of(word, false)) }
 fn accented(word: Str) -> Text { text_of(letters_of(word, true)) }
@@ -54,8 +55,7 @@ test "a mark on a space or a symbol is dropped with it" {
 test "whatever a word starts with, it's read as after a space, and never starts with a mark" {
   set_time_limit(120s)
   keep_accents = each(false, true)
-  for code in 0..0x2_0000 {
-    char = Char.of(u32(code)) else continue
+  for char in all_chars() {
     word = "{char}\u{301}\u{93e}b"
     letters = letters_of(word, keep_accents)
     expect not is_mark(letters[0])
@@ -88,8 +88,7 @@ test "the shortcut for ASCII agrees with the general path" {
 test "letters that have been read are read the same way again" {
   set_time_limit(120s)
   keep_accents = each(false, true)
-  for code in 0..0x2_0000 {
-    char = Char.of(u32(code)) else continue
+  for char in all_chars() {
     once = rule_letters_of("{char}", keep_accents)
     expect rule_letters_of(text_of(once), keep_accents) == once
   }
@@ -98,8 +97,7 @@ test "letters that have been read are read the same way again" {
 test "a character is read the same way whole or in pieces" {
   set_time_limit(120s)
   keep_accents = each(false, true)
-  for code in 0..0x2_0000 {
-    char = Char.of(u32(code)) else continue
+  for char in all_chars() {
     word = "a{char}b"
     pieces = unicode.nfd(word)
     if pieces != word {
@@ -112,8 +110,7 @@ test "a letter is read the same way in either case" {
   set_time_limit(120s)
   keep_accents = each(false, true)
   var exceptions = ""
-  for code in 0..0x2_0000 {
-    char = Char.of(u32(code)) else continue
+  for char in all_chars() {
     word = "1{char}"  // A mark needs something to be on.
     for other in [unicode.upper(word), unicode.lower(word)] {
       if other != word and letters_of(other, keep_accents) != letters_of(word, keep_accents) {
@@ -130,8 +127,7 @@ test "a letter is read the same way in either case" {
 test "all that keeping accents can add to a word is accents" {
   set_time_limit(120s)
   var exceptions = ""
-  for code in 0..0x2_0000 {
-    char = Char.of(u32(code)) else continue
+  for char in all_chars() {
     if plain("{char}") == "" and not letters_of("{char}", true).all(is_mark) {
       exceptions.push_char(char)
     }

@@ -1,9 +1,6 @@
 import ./chars { text_of }
-import ./rules { Neighbor, Rule, compile }
-
-fn rule(letters: Str, followed_by: [Neighbor] = []) -> Rule {
-  Rule { letters, readings: ["X"], followed_by }
-}
+import ./helpers { rule }
+import ./rules { Rule, compile }
 
 // Shows each segment's letters, followed by the position of its rule.
 fn split(table: [Rule], word: Str) -> Text {
@@ -22,15 +19,15 @@ test "the longest rule wins, wherever it is in the table" {
 }
 
 test "table order settles a tie" {
-  expect split([rule("c", [:one_of("e")]), rule("c"), rule("c")], "cec") == "c0 e? c1"
+  expect split([rule("c", followed_by: [:one_of("e")]), rule("c"), rule("c")], "cec") == "c0 e? c1"
 }
 
 test "context doesn't make a rule longer" {
-  expect split([rule("c"), rule("c", [:one_of("e")])], "ce") == "c0 e?"
+  expect split([rule("c"), rule("c", followed_by: [:one_of("e")])], "ce") == "c0 e?"
 }
 
 test "a longer rule whose context fails gives way to a shorter one" {
-  expect split([rule("gh", [:edge]), rule("g")], "ghgh") == "g1 h? gh0"
+  expect split([rule("gh", followed_by: [:edge]), rule("g")], "ghgh") == "g1 h? gh0"
 }
 
 test "a word is read from the left, even if a longer rule starts later" {

@@ -1,12 +1,10 @@
+import ./helpers { all_chars, rule }
+
 // Lists every position in the word at which the rule applies.
 fn places(rule: Rule, word: Str) -> List<Int> {
   patterns = compile([rule], true)
   letters = word.char_list()
   List.filled_by(letters.size, at => at).filter(at => patterns[0].applies(letters, at))
-}
-
-fn rule(letters: Str, preceded_by: [Neighbor] = [], followed_by: [Neighbor] = []) -> Rule {
-  Rule { letters, readings: ["X"], preceded_by, followed_by }
 }
 
 fn refusal(bad: Rule, keep_accents: Bool = false) -> Text {
@@ -23,7 +21,7 @@ test "a rule applies where all of its letters are" {
 test "a rule can ask for an edge of the word, or for any letter" {
   expect places(rule("a", preceded_by: [:edge]), "aaa") == [0]
   expect places(rule("a", followed_by: [:edge]), "aaa") == [2]
-  expect places(rule("a", [:any_letter], [:any_letter]), "aaa") == [1]
+  expect places(rule("a", preceded_by: [:any_letter], followed_by: [:any_letter]), "aaa") == [1]
 }
 
 test "one_of needs a letter, and none_of is also satisfied by an edge" {
@@ -50,7 +48,7 @@ test "a rule can't name text that words never hold" {
   expect refusal(rule("o'")) == `rule 1 has "o'", which in a word is read as "o"`
   expect refusal(rule("ç")) == `rule 1 has "ç", which in a word is read as "c"`
   expect refusal(rule("ç"), keep_accents: true) == "accepted"
-  expect refusal(rule("a", [:one_of("ßz")]), keep_accents: true)
+  expect refusal(rule("a", preceded_by: [:one_of("ßz")]), keep_accents: true)
     == `rule 1 has "ßz", which in a word is read as "ssz"`
 }
 
@@ -91,7 +89,10 @@ fn read_by_rule(written: Str, keep_accents: Bool) -> List<Char>? {
 
 // Returns the letters that fit a neighbor with this list, or none if it's refused.
 fn read_by_neighbor(written: Str, keep_accents: Bool) -> List<Char>? {
-  patterns = compile([rule("a", [:one_of(written)])], keep_accents) catch _ { return none }
+  patterns = compile([rule("a", preceded_by: [:one_of(written)])], keep_accents) catch _ {
+    return none
+  }
+
   :one_of(letters) = patterns[0].preceded_by[0] else panic("a neighbor keeps its kind")
   letters
 }
@@ -100,9 +101,7 @@ test "whatever character a rule is accepted with, it reads that one, in either c
   set_time_limit(120s)
   keep_accents = each(false, true)
   var misread = Set<Char>()
-  for code in 0..0x2_0000 {
-    char = Char.of(u32(code)) else continue
-
+  for char in all_chars() {
     // A mark may be read differently when it's on a letter.
     for (written, accepted) in [
       ("{char}", read_by_rule("{char}", keep_accents)),
@@ -125,9 +124,7 @@ fn is_joining_diacritic(char: Char) -> Bool {
 
 // Returns each letter that a rule may hold, and that Unicode makes by joining characters.
 fn joined_letters(keep_accents: Bool) -> List<Char> {
-  List
-    .filled_by(0x2_0000, code => Char.of(u32(code)))
-    .filter_map(char => char)
+  all_chars()
     .filter(char => unicode.nfd("{char}").char_count() > 1)
     .filter(char => read_by_rule("{char}", keep_accents) is some(letters) and letters == [char])
 }

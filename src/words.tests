@@ -1,4 +1,5 @@
 import ./chars { text_of }
+import ./helpers { all_chars }
 import ./options { Options }
 import ./rules { Rule }
 import ./soundex
@@ -21,11 +22,7 @@ test "just the characters on the list divide a name" {
   full_width = text_of(signs.char_list().filter_map(sign => Char.of(u32(Int(sign) + 0xfee0))))
   other_scripts = "\u{30fb}\u{ff65}\u{3001}\u{3002}\u{60c}\u{61b}"
 
-  var dividers = List<Char>()
-  for code in 0..0x11_0000 {
-    if Char.of(u32(code)) is some(char) and is_divider(char) { dividers.push(char) }
-  }
-
+  dividers = all_chars(below: 0x11_0000).filter(is_divider)
   expect dividers == "{spaces}{dashes}{signs}{full_width}{other_scripts}".char_list().sorted()
 }
 
