@@ -1,6 +1,6 @@
 // Helpers for the unit tests.
 
-import ./rules { Neighbor, Rule }
+import ./rules { Neighbor, Rule, compile }
 
 pub fn rule(
   letters: Str,
@@ -15,4 +15,11 @@ pub fn rule(
 // the private and unassigned planes, which would make most tests too slow.
 pub fn all_chars(below: Size = 0x2_0000) -> List<Char> {
   List.filled_by(below, code => Char.of(u32(code))).filter_map(char => char)
+}
+
+// Lists every position in the word at which the rule applies.
+pub fn places(only: Rule, word: Str) -> List<Int> {
+  patterns = compile([only], true)
+  letters = word.char_list()
+  List.filled_by(letters.size, at => at).filter(at => patterns[0].applies(letters, at))
 }

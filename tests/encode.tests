@@ -71,7 +71,6 @@ test "a silent word has the empty key" { expect english().encode("eye").keys == 
 test "a scheme can tell accented letters apart" {
   rules: List<Rule> = [Rule { letters: "ç", readings: ["S"] }]
   expect Scheme.new(rules, Options { keep_accents: true }).encode("ÇA c").keys == ["SAC"]
-  expect Scheme.new(rules) fails InvalidRule { rule: 0, .. }
 }
 
 test "library ties and tone marks are accents" {
@@ -87,34 +86,9 @@ test "an iota subscript and a nukta count even when accents don't" {
   expect not Scheme.new([]).compare("जैद", "ज\u{93c}\u{948}द").is_match
 }
 
-// Says whether the scheme is accepted, and takes `other` for the neighbor that's listed.
-fn is_mistaken_for(other: Str, listed: Str, options: Options) -> Bool {
-  rules: List<Rule> = [
-    Rule { letters: "1", preceded_by: [:one_of(listed)], readings: ["!"] },
-    Rule { letters: "1", followed_by: [:one_of(listed)], readings: ["!"] },
-  ]
-
-  scheme = Scheme.new(rules, options) catch _ { return false }
-  scheme.encode("1{other}1").keys[0].has('!')
-}
-
-// The marks are the general accents, Hebrew and Arabic vowels, and Devanagari and Bengali nuktas.
-// U+0345 isn't among them, as it's read as the letter iota.
-test "a neighbor with an accent is never taken for the bare letter, or for another one" {
-  options = Options { keep_accents: each(false, true) }
-  (first, last) = each(
-    (0x300, 0x344),
-    (0x346, 0x36f),
-    (0x5b0, 0x5bd),
-    (0x64b, 0x655),
-    (0x93c, 0x93c),
-    (0x9bc, 0x9bc),
-  )
-  for point in first..=last {
-    mark = try Char.of(u32(point))
-    for letter in "eqẹаαבبजয".chars {
-      expect not is_mistaken_for("{letter}", "{letter}{mark}", options)
-      expect not is_mistaken_for("x{mark}", "{letter}{mark}", options)
-    }
-  }
+// Which rules are refused is tested in src/rules.tests.
+test "a caller can match a refusal, and print it" {
+  rules: List<Rule> = [Rule { letters: "ç", readings: ["S"] }]
+  expect Scheme.new(rules) fails InvalidRule { rule: 0, .. }
+  expect "{InvalidRule { rule: 2, flaw: :no_letters }}" == "rule 2 has no letters"
 }

@@ -112,7 +112,7 @@ test "changing a copy of an index leaves the first as it was" {
   expect found(second, "Rupert") == [1, 2] and found(first, "Rupert") == [0, 1]
 }
 
-test "an item goes under all of its words and keys, even a word with none" {
+test "an item is removed from under all of its words and keys, even a word with none" {
   var index = index_of(english(), ["chin", "kin", "shin"])
   expect index.add("?", 0) == :no_keys and index.add("tough", 0) == :complete
   expect index.remove_where(item => item == 0) == 3
@@ -140,7 +140,7 @@ test "a removal asks about each entry once, in order" {
 
 type UnknownItem { item: Int }
 
-test "if the test fails, nothing is removed" {
+test "if a removal's test fails, nothing is removed" {
   var index = roberts()
   expect index.remove_where(item => if item < 3 {
     true

@@ -68,6 +68,12 @@ test "one word finds every name that has it, and a full tie goes to the one adde
   ]
 }
 
+test "a tie in order goes by the pairing that's shown" {
+  // The first name could also be paired in order, with its last two words.
+  index = index_of(soundex(), ["Lee Ann Lee", "Ann Lee Bo"])
+  expect found(index, "Ann Lee") == ["Ann Lee Bo 0", "Lee Ann Lee 0"]
+}
+
 test "the best few are the first of the full order, and the total counts them all" {
   index = directory()
   expect index.search("Smith", best: 2).matches.map(hit => hit.name)
@@ -191,12 +197,6 @@ test "thirty words that sound alike are paired in order" {
   expect found(index, "John ".repeat(31)) == []
 }
 
-test "a tie in order goes by the pairing that's shown" {
-  // The first name could also be paired in order, with its last two words.
-  index = index_of(soundex(), ["Lee Ann Lee", "Ann Lee Bo"])
-  expect found(index, "Ann Lee") == ["Ann Lee Bo 0", "Lee Ann Lee 0"]
-}
-
 fn numbered(names: [(Str, Int)]) -> NameIndex<Int> {
   var index = NameIndex<Int>.new(soundex())
   for (name, item) in names { _ = index.add(name, item) }
@@ -223,7 +223,7 @@ test "if no item passes, no name is removed" {
   expect empty.remove_where(_ => true) == 0
 }
 
-test "someone else with the same name stays" {
+test "a removal leaves someone else with the same name" {
   var index = numbered([("John Smith", 1), ("John Smith", 2)])
   expect index.remove_where(item => item == 2) == 1
   expect index.entries.map(entry => entry.item) == [1]
@@ -270,7 +270,7 @@ test "results are only truncated until the last truncated name is removed" {
 
 type UnknownItem { item: Int }
 
-test "if the test fails, no name is removed" {
+test "if a removal's test fails, no name is removed" {
   var index = john_and_mary()
   expect index.remove_where(item => if item == 1 {
     true
