@@ -2,11 +2,7 @@
 
 import random
 import soundalike { Index, Options, Rule, Scheme, soundex }
-
-fn check(is_right: Bool, what: Str, start: MonotonicTime) {
-  if not is_right { panic("wrong answer: {what}") }
-  Console.print("{what}: {Clock.monotonic() - start}")
-}
+import ./support/timing { check, removals }
 
 fn random_words(count: Size) -> List<Text> {
   var rng = random.new(1)
@@ -38,36 +34,6 @@ fn index_and_search(name: Str, take scheme: Scheme, count: Size) {
   }
 
   check(is_each_found, "{name}, 1000 searches with {total} matches", start)
-}
-
-// Each word's item is its position in `words`.
-fn index_without(take scheme: Scheme, words: [Text], is_left_out: fn(Int) -> Bool) -> Index<Int> {
-  var index = Index<Int>.new(scheme)
-  for item, word in words {
-    if not is_left_out(item) { _ = index.add(word, item) }
-  }
-
-  index
-}
-
-fn answer(index: Index<Int>, query: Str) -> List<(Size, Int)> {
-  index.search(query).matches.map(hit => (hit.position, copy hit.item))
-}
-
-// A removal has to be quicker than building an index of just the rest, and to answer as that does.
-fn removal(what: Str, scheme: Scheme, count: Size, passes: fn(Int) -> Bool) {
-  words = random_words(count)
-  var index = index_without(scheme, words, _ => false), start = Clock.monotonic()
-  rebuilt = index_without(scheme, words, passes)
-  to_rebuild = Clock.monotonic() - start
-
-  start = Clock.monotonic()
-  is_right = index.remove_where(passes) == count - rebuilt.entries.size
-    and Clock.monotonic() - start < to_rebuild
-  check(is_right, "{what} of {count} words, where building again took {to_rebuild}", start)
-  if words[..100].any(word => answer(index, word) != answer(rebuilt, word)) {
-    panic("wrong answer after {what}")
-  }
 }
 
 fn time_to_encode(scheme: Scheme, words: [Text]) -> Duration {
@@ -123,12 +89,10 @@ fn many_readings(letters: Size) {
 fn main() {
   index_and_search("Soundex", soundex(), 1_000_000)
   index_and_search("2000 branching rules", branching_scheme(2000), 200_000)
-  removal("Soundex, removing one", soundex(), 1_000_000, item => item == 7)
-  removal("Soundex, removing half", soundex(), 1_000_000, item => item % 2 == 0)
+  removals("Soundex", :words(Index.new(soundex())), random_words(1_000_000))
 
   // With no rules, nearly every word has a key of its own.
-  removal("no rules, removing one", Scheme.new([]), 1_000_000, item => item == 7)
-  removal("no rules, removing half", Scheme.new([]), 1_000_000, item => item % 2 == 0)
+  removals("no rules", :words(Index.new(Scheme.new([]))), random_words(1_000_000))
   dictionary(130_000)
   long_ambiguous_word(200_000)
   many_readings(17)

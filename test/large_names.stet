@@ -2,11 +2,7 @@
 
 import random
 import soundalike { NameIndex, soundex }
-
-fn check(is_right: Bool, what: Str, start: MonotonicTime) {
-  if not is_right { panic("wrong answer: {what}") }
-  Console.print("{what}: {Clock.monotonic() - start}")
-}
+import ./support/timing { check, index_without, removals }
 
 fn random_word(edit rng: random.Rng, letters: Str, size: Int) -> Text {
   var word = ""
@@ -29,15 +25,9 @@ fn random_names(count: Size) -> List<Text> {
   })
 }
 
-fn index_of(names: [Text]) -> NameIndex<Int> { index_without(names, _ => false) }
-
-// Each name's item is its position in `names`.
-fn index_without(names: [Text], is_left_out: fn(Int) -> Bool) -> NameIndex<Int> {
-  var index = NameIndex<Int>.new(soundex())
-  for item, name in names {
-    if is_left_out(item) { continue }
-    if index.add(name, item) != :complete { panic("each name has keys") }
-  }
+fn index_of(names: [Text]) -> NameIndex<Int> {
+  :names(index) = index_without(:names(NameIndex.new(soundex())), names, _ => false)
+    else panic("an index keeps its kind")
 
   index
 }
@@ -78,26 +68,6 @@ fn search_directory(index: NameIndex<Int>, names: [Text]) {
   check(is_quick, "1000 searches for a rare word beside a common one", start)
 }
 
-fn answer(index: NameIndex<Int>, query: Str) -> List<(Size, Int)> {
-  index.search(query).matches.map(hit => (hit.position, copy hit.item))
-}
-
-// A removal has to be quicker than building an index of just the rest, and to answer as that does.
-fn removal(what: Str, count: Size, passes: fn(Int) -> Bool) {
-  names = random_names(count)
-  var index = index_of(names), start = Clock.monotonic()
-  rebuilt = index_without(names, passes)
-  to_rebuild = Clock.monotonic() - start
-
-  start = Clock.monotonic()
-  is_right = index.remove_where(passes) == count - rebuilt.entries.size
-    and Clock.monotonic() - start < to_rebuild
-  check(is_right, "{what} of {count} names, where building again took {to_rebuild}", start)
-  if names[..100].any(name => answer(index, name) != answer(rebuilt, name)) {
-    panic("wrong answer after {what}")
-  }
-}
-
 fn thirty_alike() {
   index = index_of(["Jon ".repeat(30)])
   start = Clock.monotonic()
@@ -131,8 +101,7 @@ fn long_words(size: Size) {
 
 fn main() {
   directory(1_000_000)
-  removal("removing one", 1_000_000, item => item == 7)
-  removal("removing half", 1_000_000, item => item % 2 == 0)
+  removals("names", :names(NameIndex.new(soundex())), random_names(1_000_000))
   thirty_alike()
   many_alike(300, 300)
   many_alike(1000, 1000)
