@@ -3,6 +3,7 @@
 import soundalike {
   Coverage, Encoding, FiredRule, Index, NameIndex, Neighbor, Options, Rule, Scheme, Step,
 }
+import /test/support/any_index { AnyIndex }
 import ./random_inputs { Inputs, Name, alphabets, capital_of }
 
 fn joined(chars: [Char]) -> Text { chars.map(char => "{char}").join("") }
@@ -131,6 +132,28 @@ test "keys, truncation and traces agree with the model" (seed: u64) {
   for alphabet in alphabets { check_words(Inputs.new(seed, alphabet)) }
 }
 
+// Takes an index that holds each text, with its position as its item. Returns the index as it is,
+// and after each of two rounds of removing and adding, beside the model's list of its items.
+fn rounds(edit inputs: Inputs, take index: AnyIndex, texts: [Text]) -> List<(AnyIndex, List<Int>)> {
+  var items = List.filled_by(texts.size, item => item), states = List<(AnyIndex, List<Int>)>()
+  for round in 0..3 {
+    if round > 0 {
+      leaving = inputs.items(texts.size, texts.size)
+      expect index.remove_where(item => leaving.has(item)) == items.count(item => leaving.has(item))
+      items = items.filter(item => not leaving.has(item))
+      for item in inputs.items(texts.size, 3) {
+        _ = index.add(texts[item], item)
+        items.push(item)
+      }
+    }
+
+    expect index.items() == items
+    states.push((index, items))
+  }
+
+  states
+}
+
 fn check_searches(take inputs: Inputs) {
   rules = inputs.rules()
   options = inputs.options
@@ -138,27 +161,15 @@ fn check_searches(take inputs: Inputs) {
   readings = words.map(word => model_readings(rules, options, word.letters))
   encodings = readings.map(all => model_encoding(all, options))
 
-  var index = Index<Int>.new(Scheme.new(rules, options))
+  var filled = Index<Int>.new(Scheme.new(rules, options))
   for item, word in words {
-    coverage = index.add(word.typed, item)
+    coverage = filled.add(word.typed, item)
     expect (coverage == :truncated) == encodings[item].is_truncated
     expect (coverage == :no_keys) == encodings[item].keys.is_empty()
   }
 
-  // This is the model's list of entries. Each round after the first changes it.
-  var items = List.filled_by(words.size, item => item)
-  for round in 0..3 {
-    if round > 0 {
-      leaving = inputs.items(words.size, words.size)
-      expect index.remove_where(item => leaving.has(item)) == items.count(item => leaving.has(item))
-      items = items.filter(item => not leaving.has(item))
-      for item in inputs.items(words.size, 3) {
-        _ = index.add(words[item].typed, item)
-        items.push(item)
-      }
-    }
-
-    expect index.entries.map(entry => entry.item) == items
+  for (changed, items) in rounds(edit inputs, :words(filled), words.map(word => word.typed)) {
+    :words(index) = changed else panic("an index keeps its kind")
     for i, query in words {
       var expected = List<(Int, Int, Text)>()
       for position, item in items {
@@ -250,27 +261,15 @@ fn check_name_searches(take inputs: Inputs) {
   names = List.filled_by(6, _ => inputs.name(vocabulary, 5))
   stored = names.map(name => model_words(rules, options, name))
 
-  var index = NameIndex<Int>.new(Scheme.new(rules, options))
+  var filled = NameIndex<Int>.new(Scheme.new(rules, options))
   for item, name in names {
-    coverage = index.add(name.typed, item)
+    coverage = filled.add(name.typed, item)
     expect (coverage == :truncated) == stored[item].any(word => word.encoding.is_truncated)
     expect (coverage == :no_keys) == stored[item].is_empty()
   }
 
-  // This is the model's list of entries. Each round after the first changes it.
-  var items = List.filled_by(names.size, item => item)
-  for round in 0..3 {
-    if round > 0 {
-      leaving = inputs.items(names.size, names.size)
-      expect index.remove_where(item => leaving.has(item)) == items.count(item => leaving.has(item))
-      items = items.filter(item => not leaving.has(item))
-      for item in inputs.items(names.size, 3) {
-        _ = index.add(names[item].typed, item)
-        items.push(item)
-      }
-    }
-
-    expect index.entries.map(entry => entry.item) == items
+  for (changed, items) in rounds(edit inputs, :names(filled), names.map(name => name.typed)) {
+    :names(index) = changed else panic("an index keeps its kind")
     for best in 0..4 {
       query = inputs.name(vocabulary, 3)
       heard = model_words(rules, options, query)
