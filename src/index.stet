@@ -97,6 +97,10 @@ pub fn Index.search(self, query: Str) -> Results<Item> {
   encoding = @scheme.encode(query)
   wanted = Set.of(encoding.keys)
   positions = positions_under(@catalog.positions_by_key, encoding.keys)
+  prove every position, entry in @entries {
+    if share_a_key(encoding.keys, entry.encoding.keys) { positions.has(position) }
+  }
+
   matches = positions.map(position => @match_at(position, query, wanted))
   Results { matches, query: encoding, truncated_entries: @catalog.truncated_count }
 }

@@ -101,10 +101,6 @@ pub fn Scheme.compare(self, first: Str, second: Str) -> Comparison {
   spec b = @encode(second)
 
   claim result.is_match == share_a_key(a.keys, b.keys)
-  claim every key: Text {
-    result.shared_keys.has(key) == (a.keys.has(key) and b.keys.has(key))
-  }
-
   claim result.shared_keys == a.keys.filter(key => b.keys.has(key))
   claim result.is_truncated == (a.is_truncated or b.is_truncated)
 
