@@ -1,4 +1,6 @@
-// Laws about more than one call. The package's users can't import this file.
+// Laws that are proved by calling the package as a user would. Most relate several calls. Four
+// about removal make only one, and are here to give `remove_where` a test to be proved for. The
+// package's users can't import this file.
 
 import ./src/index { Index }
 import ./src/name_index { NameIndex, can_pair }
@@ -184,8 +186,8 @@ fn has_truncated_word(scheme: Scheme, name: Str) -> Bool {
   words_of(scheme, name).any(word => scheme.encode(word.text).is_truncated)
 }
 
-// A set can stand for any test on an item. So this and the next have the claims of `remove_where`
-// proved for them all.
+// The claims of `remove_where` are only proved for the tests that it's given. A set can stand for
+// any test on an item, so this and the next have them proved for all.
 pub fn a_removal_takes_out_just_the_words_that_pass(
   edit stored: Index<Int>,
   leaving: Set<Int>,
@@ -248,7 +250,8 @@ fn is_leaving(item: Int, answers: Map<Int, Bool>) -> Bool {
   answers.get(item) else fail UnknownItem { item }
 }
 
-// This and the next hold whatever the test had passed before it failed.
+// This and the next give `remove_where` a test that can fail, and hold whatever it had passed
+// first.
 pub fn a_test_that_fails_removes_no_words(
   edit stored: Index<Int>,
   answers: Map<Int, Bool>,

@@ -183,6 +183,9 @@ fn NameIndex.match_of(self, hit: Hit, query: Query) -> NameMatch<Item> {
   from self
 
   claim result.position == hit.position and result.distance == hit.pairing.distance
+
+  // Every hit meets this condition. But as a `proved require`, an importer would have to prove it
+  // again from the claims of `Query.pair_with`, which Stet can't yet do, and couldn't release.
   claim if @is_hit(hit, query.words) {
     result.partners() == hit.pairing.partners and @is_match(result, query.words)
   }

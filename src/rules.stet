@@ -111,6 +111,9 @@ fn condition_of(neighbor: Neighbor, keep_accents: Bool) -> Condition fails Flaw 
   }
 }
 
+// The specs here and in spelling.stet that say `opaque` do so to keep the prover from opening them
+// all at once, down to Unicode's functions. That search was too long for an importer to repeat.
+
 // The rule has none of the mistakes that a table is refused for.
 pub spec fn is_valid(rule: Rule, keep_accents: Bool) -> Bool {
   opaque

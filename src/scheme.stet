@@ -54,9 +54,13 @@ pub fn Scheme.encode(self, word: Str) -> Encoding {
   spec tried = min(reading_count(ways), @options.max_readings)
 
   claim result.is_truncated == (reading_count(ways) > @options.max_readings)
+
+  // The exact claim below implies these two, but only by induction. An importer's proofs about the
+  // number of keys use the first. The proofs of `trace` and of the last claim here use the second.
   claim result.keys.size <= @options.max_readings
-  claim result.keys.is_empty() == @is_unread(whole)
   claim every key in result.keys { @is_among(key, whole, ways, tried) }
+
+  claim result.keys.is_empty() == @is_unread(whole)
   claim @is_unread(whole) or result.keys.map(key => key.bytes) == @first_keys(whole, ways, tried)
 
   // Unless the result says otherwise, no reading's key is missing.
@@ -126,12 +130,16 @@ pub spec fn is_first_shared(key: Str, keys: [Text], others: [Text]) -> Bool {
 
 // Returns the keys of the first `total` readings.
 fn Scheme.keys(self, word: SplitWord, counts: [Positive], total: Positive) -> List<Text> {
+  // The last claim implies the others, but only by induction. The proofs of `encode`'s two weaker
+  // claims use these two.
   claim 1 <= result.size <= total
+  claim every key in result { @is_among(key, word, counts, total) }
+
+  // `trace` needs this, to prove that a key with a trace is one of the word's keys.
   claim every number in 0..total {
     any key in result { key.bytes == @reading_key(word, digits_of(counts, number)) }
   }
 
-  claim every key in result { @is_among(key, word, counts, total) }
   claim result.map(key => key.bytes) == @first_keys(word, counts, total)
 
   if total == 1 { return [@key(word, choices_of(counts, 0))] }

@@ -89,6 +89,7 @@ fn is_compound(letter: Char) -> Bool {
   pieces[1..].any(piece => not is_letter_and_diacritic(pieces[0], piece))
 }
 
+// rules.stet says why these two are `opaque`.
 spec fn is_read_as_written(text: Str, keep_accents: Bool) -> Bool {
   opaque
   text_of(rule_letters_of(text, keep_accents)) == unicode.nfc(unicode.fold_simple(text))

@@ -39,6 +39,7 @@ fn parts_of(name: Str) -> List<Str> { unicode.split_where(name, is_divider) }
 
 // The middle dot U+00B7 divides Chinese names, but isn't here, as it stands inside Catalan ones.
 fn is_divider(char: Char) -> Bool {
+  // This is only a shortcut, which saves looking up the category of most of a name's characters.
   if char is 'a'..='z' | 'A'..='Z' { return false }
 
   char.is_space()
