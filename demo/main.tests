@@ -37,3 +37,13 @@ test "the demo looks up a full name, in any order" {
     "    Philippa shares P410 with Philipa",
   ]
 }
+
+fn is_colleague(line: Text) -> Bool { line.contains("extension") }
+
+test "the query in README.md finds one colleague with Soundex, and two with the demo's rules" {
+  kathryn = "  Kathryn Smyth-Lee, extension 202, distance 3"
+  catherine = "  Catherine Smith, extension 201, distance 4"
+  expect printed("Soundex", soundex(), "Katrin Smith").filter(is_colleague) == [kathryn]
+  expect printed("Own rules", english(), "Katrin Smith").filter(is_colleague)
+    == [kathryn, catherine]
+}
