@@ -97,6 +97,8 @@ pub fn Index.search(self, query: Str) -> Results<Item> {
   encoding = @scheme.encode(query)
   wanted = Set.of(encoding.keys)
   positions = positions_under(@catalog.positions_by_key, encoding.keys)
+
+  // The prover can find this by itself, but only by a search that's near an importer's limit.
   prove every position, entry in @entries {
     if share_a_key(encoding.keys, entry.encoding.keys) { positions.has(position) }
   }
